@@ -1,0 +1,101 @@
+// The worksheet's entries: what each is called, and the values entered so far.
+import ./units { Availability, Db, Dbm, Gain, Gigahertz, Hundredths, Kilometers, Loss, Percent }
+import ./units { Quantity, RainRate, Roughness, Thousandths }
+
+// The worksheet asks for the entries in this order.
+pub table Field | word: Str   | label: Str                  | quantity: Quantity {
+  power         | "power"     | "Transmit power"            | :level
+  tx_gain       | "tx-gain"   | "Transmit antenna gain"     | :gain
+  rx_gain       | "rx-gain"   | "Receive antenna gain"      | :gain
+  tx_feeder     | "tx-feeder" | "Transmit feeder loss"      | :loss
+  rx_feeder     | "rx-feeder" | "Receive feeder loss"       | :loss
+  branching     | "branching" | "Branching loss, both ends" | :loss
+  frequency     | "frequency" | "Frequency"                 | :frequency
+  length        | "length"    | "Path length"               | :length
+  threshold     | "threshold" | "Receiver threshold"        | :level
+  rain          | "rain"      | "Rain rate at 0.01 %"       | :rain_rate
+  roughness     | "roughness" | "Terrain roughness factor"  | :roughness
+  target        | "target"    | "Availability target"       | :availability
+}
+
+// An entry is none until it has been made. Nothing has a default, since a made-up figure could end
+// up in a report.
+pub data Entries {
+  power: Dbm? = none,
+  tx_gain: Gain? = none,
+  rx_gain: Gain? = none,
+  tx_feeder: Loss? = none,
+  rx_feeder: Loss? = none,
+  branching: Loss? = none,
+  frequency: Gigahertz? = none,
+  length: Kilometers? = none,
+  threshold: Dbm? = none,
+  rain: RainRate? = none,
+  roughness: Roughness? = none,
+  target: Availability? = none,
+}
+
+// Returns these entries with one of them set to `number`. Returns none if that isn't a number, is
+// out of range or would have to be rounded.
+pub fn Entries.with_entry(self, field: Field, number: Str) -> Entries? {
+  // No other entry changes.
+  claim if result is some(changed) {
+    every other: Field { other == field or changed.units(other) == @units(other) }
+  }
+
+  var changed = self
+  match field {
+    :power => changed.power = try Dbm.of(try Db.read(number))
+    :tx_gain => changed.tx_gain = try Gain.of(try Db.read(number))
+    :rx_gain => changed.rx_gain = try Gain.of(try Db.read(number))
+    :tx_feeder => changed.tx_feeder = try Loss.of(try Db.read(number))
+    :rx_feeder => changed.rx_feeder = try Loss.of(try Db.read(number))
+    :branching => changed.branching = try Loss.of(try Db.read(number))
+    :frequency => changed.frequency = try Gigahertz.of(try Thousandths.read(number))
+    :length => changed.length = try Kilometers.of(try Thousandths.read(number))
+    :threshold => changed.threshold = try Dbm.of(try Db.read(number))
+    :rain => changed.rain = try RainRate.of(try Hundredths.read(number))
+    :roughness => changed.roughness = try Roughness.of(try Hundredths.read(number))
+    :target => changed.target = try Availability.of(try Percent.read(number))
+  }
+
+  changed
+}
+
+// An entry's value, as a count of its smallest step.
+spec fn Entries.units(self, field: Field) -> Int? {
+  match field {
+    :power => @power?.units
+    :tx_gain => @tx_gain?.units
+    :rx_gain => @rx_gain?.units
+    :tx_feeder => @tx_feeder?.units
+    :rx_feeder => @rx_feeder?.units
+    :branching => @branching?.units
+    :frequency => @frequency?.units
+    :length => @length?.units
+    :threshold => @threshold?.units
+    :rain => @rain?.units
+    :roughness => @roughness?.units
+    :target => @target?.units
+  }
+}
+
+// Returns an entry's value with all of its decimal places, or none if it is blank.
+pub fn Entries.number(self, field: Field) -> Text? {
+  match field {
+    :power => "{try @power}"
+    :tx_gain => "{try @tx_gain}"
+    :rx_gain => "{try @rx_gain}"
+    :tx_feeder => "{try @tx_feeder}"
+    :rx_feeder => "{try @rx_feeder}"
+    :branching => "{try @branching}"
+    :frequency => "{try @frequency}"
+    :length => "{try @length}"
+    :threshold => "{try @threshold}"
+    :rain => "{try @rain}"
+    :roughness => "{try @roughness}"
+    :target => "{try @target}"
+  }
+}
+
+pub fn Entries.blanks(self) -> List<Field> { Field.all.filter(field => @number(field) is none) }

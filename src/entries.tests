@@ -1,0 +1,38 @@
+fn accepts(field: Field, number: Str) -> Bool { Entries {}.with_entry(field, number) is not none }
+
+fn exact(number: Str) -> Percent { Percent.read(number) else panic("that's a number") }
+
+test "each entry takes just the range that it describes" {
+  field = each(Field.all)
+  lowest = exact(field.quantity.lowest)
+  highest = exact(field.quantity.highest)
+  step = exact(field.quantity.step)
+  for number in [lowest, lowest + step, highest - step, highest] {
+    entries = Entries {}.with_entry(field, "{number}") else panic("{number} is in range")
+    expect entries.number(field).map(shown => exact(shown)) == number
+  }
+
+  expect not accepts(field, "{lowest - step}")
+  expect not accepts(field, "{highest + step}")
+}
+
+test "a number is never rounded or guessed at" {
+  expect not accepts(:power, "20.005")
+  expect not accepts(:target, "99.999999")
+  expect not accepts(each(Field.all), each("", "-", "1,5", "1 2", "nan", "inf", "1e999", "ten"))
+}
+
+test "an entry reads back as the same value" (entries: Entries) {
+  var copied = Entries {}
+  for field in Field.all {
+    number = entries.number(field) else continue
+    copied = copied.with_entry(field, number) else panic("{number} was accepted before")
+  }
+
+  expect copied == entries
+}
+
+test "the blanks are the entries that haven't been made, in order" {
+  expect Entries {}.blanks() == Field.all
+  expect Entries { power: 20, rx_gain: 38 }.blanks()[..2] == [:tx_gain, :tx_feeder]
+}
