@@ -1,0 +1,17 @@
+// A hop that several modules' tests use.
+import ./entries { Entries }
+
+pub const example_hop = Entries {
+  power: 20,
+  tx_gain: 38.5,
+  rx_gain: 42,
+  tx_feeder: 0.5,
+  rx_feeder: 0.75,
+  branching: 1.5,
+  frequency: 18,
+  length: 10,
+  threshold: -75,
+  rain: 32,
+  roughness: 1,
+  target: 99.995,
+}
