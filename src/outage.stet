@@ -1,0 +1,62 @@
+// Yearly outage in whole seconds, and how it compares with an availability target.
+import ./units { Availability, Percent }
+
+pub const year = 365 * 24 * 60 * 60
+const full_availability = 10_000_000  // This is 100 %, in the steps of a Percent.
+
+pub type Seconds = Int where 0 <= it <= year
+
+// Rounds up, so that rounding never flatters a hop. With a thin margin the propagation formulas can
+// give more than 1, which means all year.
+pub fn from_fraction_of_year(fraction: F64) -> Seconds {
+  if fraction >= 1 { return year }
+  (fraction * F64(year)).ceil().to_int(0, year) else panic("a fraction of the year is a number")
+}
+
+// The time in which both causes would have the hop down at once, if they are independent. It is
+// rounded down, so that the combined outage is rounded up.
+pub fn overlap(rain: Seconds, multipath: Seconds) -> Seconds {
+  claim result * year <= rain * multipath < (result + 1) * year
+
+  rain * multipath / year
+}
+
+// The time in which either cause has the hop down, with each second counted once.
+pub fn combine(rain: Seconds, multipath: Seconds) -> Seconds {
+  claim max(rain, multipath) <= result <= min(rain + multipath, 31_536_000)
+
+  // The hop is up just when it escapes both.
+  claim year - result == (year - rain) * (year - multipath) / year
+
+  rain + multipath - overlap(rain, multipath)
+}
+
+// More of either outage never makes the hop look better.
+pub proof fn worse_parts_never_help(rain: Seconds, multipath: Seconds, worse: Seconds) {
+  claim if worse >= rain { combine(worse, multipath) >= combine(rain, multipath) }
+  claim if worse >= multipath { combine(rain, worse) >= combine(rain, multipath) }
+}
+
+// The most outage that the target allows.
+pub fn allowance(target: Availability) -> Seconds {
+  year * (full_availability - target.units) / full_availability
+}
+
+// Rounds down, so that it never shows a target as reached when it isn't.
+pub fn availability(outage: Seconds) -> Availability {
+  Percent.units((year - outage) * full_availability / year)
+}
+
+// By how many seconds a year a hop meets or misses its target.
+pub type Verdict = meets(spare: Seconds) | misses(excess: Seconds)
+
+pub fn judge(outage: Seconds, target: Availability) -> Verdict {
+  // The target is met just when the hop is up for that share of the year, with no rounding.
+  claim (result is :meets(_)) == ((31_536_000 - outage) * 10_000_000 >= target.units * 31_536_000)
+
+  // The availability that is printed never contradicts the verdict.
+  claim (result is :meets(_)) == (availability(outage) >= target)
+
+  allowed = allowance(target)
+  if outage <= allowed { :meets(allowed - outage) } else { :misses(outage - allowed) }
+}
