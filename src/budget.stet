@@ -1,5 +1,6 @@
 // The figures that follow from the entries. Each is none until the entries that it needs are made.
 import ./entries { Entries }
+import ./outage { Seconds, Verdict }
 import ./propagation
 import ./units { Db, Dbm }
 
@@ -52,4 +53,59 @@ pub proof fn margin_follows_power(entries: Entries, power: Dbm) {
   claim if entries.power is some(before) and fade_margin(entries) is some(margin) {
     fade_margin(Entries { ..entries, power }) == margin + (power - before)
   }
+}
+
+// A hop with no margin is below its threshold, or taken there by the least fade of either kind.
+fn is_always_down(margin: Db) -> Bool { margin <= 0 }
+
+pub fn rain_outage(entries: Entries) -> Seconds? {
+  margin = try fade_margin(entries)
+  rain_rate = F64(try entries.rain)
+  if is_always_down(margin) { return outage.year }
+
+  gigahertz = F64(try entries.frequency)
+  kilometers = F64(try entries.length)
+  fraction = propagation.rain_fraction(gigahertz, kilometers, rain_rate, F64(margin))
+  outage.from_fraction_of_year(fraction)
+}
+
+pub fn multipath_outage(entries: Entries) -> Seconds? {
+  margin = try fade_margin(entries)
+  roughness = F64(try entries.roughness)
+  if is_always_down(margin) { return outage.year }
+
+  gigahertz = F64(try entries.frequency)
+  kilometers = F64(try entries.length)
+  fraction = propagation.multipath_fraction(gigahertz, kilometers, roughness, F64(margin))
+  outage.from_fraction_of_year(fraction)
+}
+
+pub fn combined_outage(entries: Entries) -> Seconds? {
+  claim match (rain_outage(entries), multipath_outage(entries)) {
+    (some(rain), some(multipath)) => {
+      result is some(both) and max(rain, multipath) <= both <= min(rain + multipath, 31_536_000)
+    }
+    else => result is none
+  }
+
+  outage.combine(try rain_outage(entries), try multipath_outage(entries))
+}
+
+pub fn verdict(entries: Entries) -> Verdict? {
+  // The verdict goes by the combined outage.
+  claim match (combined_outage(entries), entries.target) {
+    (some(down), some(target)) => {
+      result is some(found) and (found is :meets(_)) == (outage.availability(down) >= target)
+    }
+    else => result is none
+  }
+
+  // A hop that is below its threshold in clear air never passes, unless the target is 0 %.
+  claim if result is some(:meets(_)) and entries.target != 0 {
+    received_level(entries) is some(level)
+      and entries.threshold is some(threshold)
+      and level > threshold
+  }
+
+  outage.judge(try combined_outage(entries), try entries.target)
 }
