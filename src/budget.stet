@@ -56,7 +56,7 @@ pub proof fn margin_follows_power(entries: Entries, power: Dbm) {
 }
 
 // A hop with no margin is below its threshold, or taken there by the least fade of either kind.
-fn is_always_down(margin: Db) -> Bool { margin <= 0 }
+pub fn is_always_down(margin: Db) -> Bool { margin <= 0 }
 
 pub fn rain_outage(entries: Entries) -> Seconds? {
   margin = try fade_margin(entries)
