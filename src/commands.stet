@@ -1,0 +1,67 @@
+// What a line that's typed at the worksheet means.
+import unicode
+import ./entries { Entries, Field }
+
+pub type Command = nothing | enter(Field, value: Text) | change(Field) | show | help | quit
+
+// Why a line wasn't carried out, in words for the user.
+pub data Refusal { message: Text }
+
+// `asked` is the entry that a number by itself answers, if the worksheet is asking for one.
+pub fn parse(line: Str, asked: Field?) -> Command {
+  typed = line.trim()
+  first = typed.get(0) else return :nothing
+  if first is '0'..='9' | '+' | '-' | '.' {
+    field = asked else fail Refusal { message: "say which entry to change, as in: power 23" }
+    return :enter(field, typed)
+  }
+
+  word_end = typed.find_in(spaces) else typed.size
+  word = typed[..word_end].lower_ascii()
+  rest = typed[word_end..].trim()
+  if Field.all.first_where(field => field.word == word) is some(field) {
+    return if rest.is_empty() { :change(field) } else { :enter(field, rest) }
+  }
+
+  match (word[..], rest) {
+    ("show", "") => :show
+    ("help" | "?", "") => :help
+    ("quit" | "exit", "") => :quit
+    else => fail Refusal {
+      message: "\"{typed}\" isn't an entry or a command. Type help for a list",
+    }
+  }
+}
+
+const spaces = ascii_set(" \t")
+
+// Returns the entries with one set to `value`, which is a number and perhaps the entry's own unit.
+pub fn enter(entries: Entries, field: Field, value: Str) -> Entries {
+  number = value.lower_ascii().trim_suffix(field.quantity.unit.lower_ascii()).trim()
+  entries.with_entry(field, number) else fail Refusal {
+    message: "{field.word} takes a number {field.quantity.describe_range()}, not \"{value}\"",
+  }
+}
+
+const usage: List<List<Text>> = [
+  ["23", "answer the question that is being asked"],
+  ["power 23", "set or change any entry, at any time"],
+  ["power", "edit an entry's present value"],
+  ["show", "print the entries and the results"],
+  ["quit", "leave, as Ctrl-D does"],
+]
+
+pub fn help() -> Text {
+  fields = Field.all.map(field => {
+    row: List<Text> = [field.word, field.label, field.quantity.describe_range()]
+    row
+  })
+
+  """
+    {unicode.format_table(usage, [])}
+    {unicode.format_table(fields, [])}
+    The rain rate is the one that is exceeded for 0.01 % of the year. The roughness
+    is 4 over water or very smooth ground, 1 for average ground, 0.25 in mountains.
+
+    """
+}

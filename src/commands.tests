@@ -1,0 +1,31 @@
+test "a number answers the question, and a name chooses the entry" {
+  expect parse(" -75 ", :threshold) == :enter(:threshold, "-75")
+  expect parse("TX-Gain\t38.5 dBi", :threshold) == :enter(:tx_gain, "38.5 dBi")
+  expect parse("length", none) == :change(:length)
+  expect parse("  ", :power) == :nothing
+}
+
+test "a line that could mean several things is refused" {
+  expect parse("23", none) fails Refusal { .. }
+  expect parse(each("gain 3", "show all", "power=3", "é"), :power) fails Refusal { .. }
+}
+
+test "a value may have its own unit, but no other" {
+  expect enter(Entries {}, :length, each("12.5", "12.5km", "12.5 KM")) == Entries { length: 12.5 }
+  expect enter(Entries {}, :length, each("12.5 mi", "12.5 m", "km")) fails Refusal { .. }
+  expect enter(Entries {}, :power, each("1 W", "1 dBW", "1 dB")) fails Refusal { .. }
+}
+
+test "a refusal says what the entry takes" {
+  expect enter(Entries {}, :branching, "-1") fails Refusal {
+    message: "branching takes a number from 0 to 200 dB, in steps of 0.01, not \"-1\"",
+  }
+}
+
+test "any line is either understood or refused" (line: Text, asked: Field?) {
+  command = parse(line, asked) catch Refusal { .. } { return }
+  if command is :enter(field, value) {
+    entered = enter(Entries {}, field, value) catch Refusal { .. } { return }
+    expect entered.blanks() == Field.all.filter(other => other != field)
+  }
+}
