@@ -1,4 +1,5 @@
 // The worksheet's entries: what each is called, and the values entered so far.
+import unicode
 import ./units { Availability, Db, Dbm, Gain, Gigahertz, Hundredths, Kilometers, Loss, Percent }
 import ./units { Quantity, RainRate, Roughness, Thousandths }
 
@@ -99,3 +100,13 @@ pub fn Entries.number(self, field: Field) -> Text? {
 }
 
 pub fn Entries.blanks(self) -> List<Field> { Field.all.filter(field => @number(field) is none) }
+
+// Returns a row for each entry: its label, the word that changes it, its value and its unit.
+pub fn Entries.render(self) -> Text {
+  var rows = List<List<Text>>()
+  for field in Field.all {
+    rows.push([field.label, field.word, @number(field) else "-", field.quantity.unit])
+  }
+
+  unicode.format_table(rows, [:left, :left, :right])
+}

@@ -1,0 +1,74 @@
+// One sitting at the worksheet: it asks, carries out each line and reprints the results.
+import io
+import ./commands { Command, Refusal }
+import ./dialog { Dialog }
+import ./entries { Entries, Field }
+import ./results
+
+// `editing` is an entry that the user named without a value, which is asked for next.
+pub type Session {
+  dialog: Dialog,
+  entries: Entries = Entries {},
+  editing: Field? = none,
+  pub readonly has_refused: Bool = false,
+}
+
+pub fn Session.new() -> Session { Session { dialog: Dialog.new() } }
+
+pub fn Session.run(edit self) {
+  Console.print("Hop budget worksheet. Answer each question, or type help.")
+  loop {
+    asked = @editing else @entries.blanks().first()
+    line = @dialog.ask(asked.map(field => question(field))) else return
+    goes_on = @carry_out(commands.parse(line, asked)) catch Refusal { message } {
+      io.print_error("hop: {message}")
+      @has_refused = true
+      true
+    }
+
+    if not goes_on { return }
+  }
+}
+
+fn question(field: Field) -> Text {
+  unit = field.quantity.unit
+  if unit.is_empty() { field.label } else { "{field.label} ({unit})" }
+}
+
+// Returns false when the user has quit.
+fn Session.carry_out(edit self, command: Command) -> Bool {
+  // A line that's refused changes no entry.
+  claim if fails { @entries == old @entries }
+
+  match command {
+    :nothing | :change(_) => {}
+    :enter(field, value) => @enter(field, value)
+    :show => @show()
+    :help => Console.print(commands.help())
+    :quit => return false
+  }
+
+  // This comes last, so that a refused answer is asked for again.
+  @editing = if command is :change(field) { field } else { none }
+  true
+}
+
+fn Session.enter(edit self, field: Field, value: Str) {
+  before = @entries.number(field)
+  @entries = commands.enter(@entries, field, value)
+
+  number = @entries.number(field) else panic("it has just been entered")
+  was = if before is some(earlier) { " (was {earlier})" } else { "" }
+  Console.print("{field.label}: {field.quantity.with_unit(number)}{was}")
+  @print_results()
+}
+
+fn Session.show(self) {
+  Console.print(@entries.render())
+  @print_results()
+}
+
+fn Session.print_results(self) {
+  text = results.render(@entries)
+  if not text.is_empty() { Console.print(text) }
+}
