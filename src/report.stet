@@ -1,0 +1,53 @@
+// The plain report of a finished worksheet. It is also the saved worksheet, since its entries can
+// be read back.
+import ./commands { Refusal }
+import ./entries { Entries, Field }
+import ./results
+
+const title = "HOP BUDGET WORKSHEET"
+const entries_heading = "Entries"
+const results_heading = "Results"
+
+pub fn render(entries: Entries) -> Text {
+  """
+    {title}
+
+    {entries_heading}
+    {entries.render()}
+    {results_heading}
+    {results.render(entries)}
+    Method
+    Path loss is the free-space loss. Rain is by ITU-R P.838-3 and P.530-17, for
+    horizontal polarization. Multipath is by Barnett-Vigants, for a temperate
+    climate. Time that is lost to both at once counts once. A year is 365 days.
+
+    """
+}
+
+// Reads a report's entries. Its results are ignored, since they are worked out again.
+pub fn parse(text: Str) -> Entries {
+  lines = text.trim_prefix("\u{feff}").lines().map(line => line.trim()).filter(line => line != "")
+  if lines.get(0) != title or lines.get(1) != entries_heading {
+    fail Refusal { message: "it isn't a hop budget report" }
+  }
+
+  var entries = Entries {}
+  for index, field in Field.all {
+    row = lines.get(2 + index) else fail Refusal { message: "it ends in the middle of its entries" }
+    value = value_in(row, field)
+      else fail Refusal { message: "its line for {field.word} is missing or out of place" }
+    entries = commands.enter(entries, field, value)
+  }
+
+  // Without this, a report that was cut short in its last number would be read as another number.
+  if lines.get(2 + Field.all.size) != results_heading {
+    fail Refusal { message: "its entries aren't followed by its results" }
+  }
+
+  entries
+}
+
+fn value_in(row: Str, field: Field) -> Str? {
+  after_label = (try row.strip_prefix(field.label)).trim()
+  (try after_label.strip_prefix("{field.word} ")).trim()
+}

@@ -1,0 +1,57 @@
+import ./examples { example_hop }
+
+test "a report has every entry, and then the results" {
+  expect render(example_hop).starts_with("""
+    HOP BUDGET WORKSHEET
+
+    Entries
+    Transmit power             power         20.00  dBm
+    Transmit antenna gain      tx-gain       38.50  dBi
+    Receive antenna gain       rx-gain       42.00  dBi
+    Transmit feeder loss       tx-feeder      0.50  dB
+    Receive feeder loss        rx-feeder      0.75  dB
+    Branching loss, both ends  branching      1.50  dB
+    Frequency                  frequency    18.000  GHz
+    Path length                length       10.000  km
+    Receiver threshold         threshold    -75.00  dBm
+    Rain rate at 0.01 %        rain          32.00  mm/h
+    Terrain roughness factor   roughness      1.00
+    Availability target        target     99.99500  %
+
+    Results
+    {results.render(example_hop)}
+    """)
+}
+
+test "a report reads back as the entries that it was made from" (some_entries: Entries) {
+  var finished = some_entries
+  for field in some_entries.blanks() {
+    finished = commands.enter(finished, field, field.quantity.lowest)
+  }
+
+  expect parse(render(finished)) == finished
+}
+
+test "a report that was edited by hand opens with the new value" {
+  edited = "\u{feff}" + render(example_hop).replace("10.000", "12").replace("\n", "\r\n")
+  expect parse(edited) == Entries { ..example_hop, length: 12 }
+}
+
+test "a damaged report is refused" {
+  (before, after) = each(
+    ("HOP", "SHOP"),
+    ("10.000", "-10"),
+    ("  km", "  mi"),
+    ("rx-gain", "tx-gain"),
+    ("Results", "Transmit power power 30 dBm\nResults"),
+  )
+  expect parse(render(example_hop).replace(before, after)) fails Refusal { .. }
+}
+
+test "a report that was cut short never gives other values" {
+  whole = render(example_hop)
+  for size in 0..whole.size {
+    opened = parse(whole[..size]) catch Refusal { .. } { continue }
+    expect opened == example_hop
+  }
+}
