@@ -2,7 +2,15 @@
 import unicode
 import ./entries { Entries, Field }
 
-pub type Command = nothing | enter(Field, value: Text) | change(Field) | show | help | quit
+pub type Command =
+  | nothing
+  | enter(Field, value: Text)
+  | change(Field)
+  | show
+  | save(name: Text)
+  | open(name: Text)
+  | help
+  | quit
 
 // Why a line wasn't carried out, in words for the user.
 pub data Refusal { message: Text }
@@ -25,6 +33,9 @@ pub fn parse(line: Str, asked: Field?) -> Command {
 
   match (word[..], rest) {
     ("show", "") => :show
+    ("save" | "open", "") => fail Refusal { message: "name a file, as in: {word} ridge.txt" }
+    ("save", name) => :save(name)
+    ("open", name) => :open(name)
     ("help" | "?", "") => :help
     ("quit" | "exit", "") => :quit
     else => fail Refusal {
@@ -48,6 +59,8 @@ const usage: List<List<Text>> = [
   ["power 23", "set or change any entry, at any time"],
   ["power", "edit an entry's present value"],
   ["show", "print the entries and the results"],
+  ["save FILE", "save the finished worksheet as a plain report"],
+  ["open FILE", "replace the entries with those of a saved report"],
   ["quit", "leave, as Ctrl-D does"],
 ]
 

@@ -1,7 +1,13 @@
 import cli
 import io
 import unix { Terminal }
+import ./dialog
+import ./report_files
 import ./session { Session }
+
+// A file is only overwritten in a save that has asked, and been told yes.
+claim before io.save(_, _, _) inside report_files.save { last dialog.Dialog.confirm returned true }
+claim never uses files except [files.read, io.save, io.save_new]
 
 // A worksheet for the link budget and yearly outage of a microwave hop. Type help at its prompt.
 data Options {}

@@ -1,7 +1,9 @@
 // These tests run the real main on a simulated machine.
-import server/scenarios { CommandResult, run_command }
+import server/scenarios { CommandResult, check_all_or_nothing, read_file }
+import server/scenarios { run_command, start_command, write_file }
 import ./entries { Entries }
 import ./examples { example_hop }
+import ./report
 import ./results
 
 // The example hop's entries, in the order that they are asked for.
@@ -63,5 +65,76 @@ test "help and quit" with scenarios {
     expect run_command("--help").stdout.contains("usage")
     expect type_lines("help\n").stdout.contains("from 1 to 300 GHz")
     expect type_lines("quit\nnonsense\n").exit_code == 0
+  })
+}
+
+test "a saved report can be opened and edited in a later session" with scenarios {
+  with_tool(() => {
+    expect type_lines(answers + "save Ridge Hop.txt\n").stdout.ends_with("Saved Ridge Hop.txt.\n")
+    expect read_file("Ridge Hop.txt") == report.render(example_hop)
+    expect type_lines("open ./Ridge Hop.txt\nlength 12\nsave b.txt\n").exit_code == 0
+    expect read_file("b.txt") == report.render(Entries { ..example_hop, length: 12 })
+  })
+}
+
+test "an unfinished worksheet isn't saved" with scenarios {
+  with_tool(() => {
+    expect type_lines(answers.trim_suffix("1\n99.995\n") + "save a.txt\n").stderr
+      == "hop: the worksheet isn't finished. It still needs roughness, target\n"
+    expect read_file("a.txt") is none
+  })
+}
+
+test "a file is overwritten after a yes, and only then" with scenarios {
+  with_tool(() => {
+    write_file("a.txt", "precious")
+    for answer in ["n\n", "\n", "yesterday\n", "quit\n", ""] {
+      expect type_lines(answers + "save a.txt\n" + answer).exit_code == 1
+      expect read_file("a.txt") == "precious"
+    }
+
+    expect type_lines(answers + "save a.txt\n" + each("y\n", " YES\n")).exit_code == 0
+    expect read_file("a.txt") == report.render(example_hop)
+  })
+}
+
+test "a line that doesn't answer the overwrite question is still carried out" with scenarios {
+  with_tool(() => {
+    write_file("a.txt", "precious")
+    _ = type_lines(answers + "save a.txt\npower 25\nsave b.txt\n")
+    expect read_file("b.txt") == report.render(Entries { ..example_hop, power: 25 })
+  })
+}
+
+test "a file that can't be opened or saved leaves the worksheet as it was" with scenarios {
+  with_tool(() => {
+    write_file("list.txt", "milk")
+    run = type_lines(answers + "open x\nopen list.txt\nsave no/a\nsave ../a\nsave a.txt\n")
+    expect run.stderr == """
+      hop: can't open x: no such file or folder
+      hop: can't open list.txt: it isn't a hop budget report
+      hop: can't save no/a: no such file or folder
+      hop: name a file in the working folder or below it, not ../a
+
+      """
+    expect read_file("a.txt") == report.render(example_hop)
+  })
+}
+
+test "whatever fails, an overwritten report is the old one or the new one" with scenarios {
+  with_tool(() => {
+    write_file("a.txt", "precious")
+    check_all_or_nothing("", input: answers + "save a.txt\ny\n")
+  })
+}
+
+test "of two sessions that save a new name at once, one has to ask" with scenarios {
+  with_tool(() => {
+    first = start_command("", piped_input: copy (answers + "save a.txt\n").bytes)
+    second = start_command("", piped_input: copy (answers + "power 25\nsave a.txt\n").bytes)
+    codes = (first.wait_for_exit(1m), second.wait_for_exit(1m))
+    expect codes is (some(0), some(1)) | (some(1), some(0))
+    winner = if codes.0 == 0 { example_hop } else { Entries { ..example_hop, power: 25 } }
+    expect read_file("a.txt") == report.render(winner)
   })
 }

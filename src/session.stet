@@ -1,8 +1,10 @@
 // One sitting at the worksheet: it asks, carries out each line and reprints the results.
 import io
+import printf
 import ./commands { Command, Refusal }
 import ./dialog { Dialog }
 import ./entries { Entries, Field }
+import ./report_files
 import ./results
 
 // `editing` is an entry that the user named without a value, which is asked for next.
@@ -44,6 +46,8 @@ fn Session.carry_out(edit self, command: Command) -> Bool {
     :nothing | :change(_) => {}
     :enter(field, value) => @enter(field, value)
     :show => @show()
+    :save(name) => @save(name)
+    :open(name) => @open(name)
     :help => Console.print(commands.help())
     :quit => return false
   }
@@ -61,6 +65,16 @@ fn Session.enter(edit self, field: Field, value: Str) {
   was = if before is some(earlier) { " (was {earlier})" } else { "" }
   Console.print("{field.label}: {field.quantity.with_unit(number)}{was}")
   @print_results()
+}
+
+fn Session.save(edit self, name: Str) {
+  report_files.save(@entries, name, edit @dialog)
+  Console.print("Saved {printf.replace_control_chars(name)}.")
+}
+
+fn Session.open(edit self, name: Str) {
+  @entries = report_files.open(name)
+  @show()
 }
 
 fn Session.show(self) {

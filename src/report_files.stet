@@ -1,0 +1,53 @@
+// Saves and opens reports in the working folder, or below it.
+import io
+import ./commands { Refusal }
+import ./dialog { Dialog }
+import ./entries { Entries }
+import ./report
+
+pub fn save(entries: Entries, name: Str, edit user: Dialog) {
+  // A save is never reported unless the file was written.
+  claim if succeeds { io.save_new returned _ or io.save returned _ }
+
+  blanks = entries.blanks()
+  if not blanks.is_empty() {
+    words = blanks.map(field => field.word).join(", ")
+    fail Refusal { message: "the worksheet isn't finished. It still needs {words}" }
+  }
+
+  path = path_of(name)
+  text = report.render(entries)
+
+  // Trying the name, and not looking first, also protects a file that has only just appeared.
+  if save_if_new(path, name, text) { return }
+  if not user.confirm("{name} exists. Overwrite it?") {
+    fail Refusal { message: "nothing was saved, and {name} is as it was" }
+  }
+
+  io.save(path, text) catch e { fail cannot("save", name, "{e.reason}") }
+}
+
+fn save_if_new(path: Path, name: Str, text: Str) -> Bool {
+  io.save_new(path, text) catch e {
+    if e.reason is :exists { return false }
+    fail cannot("save", name, "{e.reason}")
+  }
+
+  true
+}
+
+pub fn open(name: Str) -> Entries {
+  path = path_of(name)
+  text = io.read_text(path) catch e { fail cannot("open", name, "{e.reason}") }
+  report.parse(text) catch Refusal { message } { fail cannot("open", name, message) }
+}
+
+fn path_of(name: Str) -> Path {
+  folder: Path = "."
+  folder.inside(name.trim_prefix("./"))
+    else fail Refusal { message: "name a file in the working folder or below it, not {name}" }
+}
+
+fn cannot(action: Str, name: Str, reason: Str) -> Refusal {
+  Refusal { message: "can't {action} {name}: {reason}" }
+}
