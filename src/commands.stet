@@ -7,6 +7,7 @@ pub type Command =
   | enter(Field, value: Text)
   | change(Field)
   | show
+  | recall
   | save(name: Text)
   | open(name: Text)
   | help
@@ -33,6 +34,7 @@ pub fn parse(line: Str, asked: Field?) -> Command {
 
   match (word[..], rest) {
     ("show", "") => :show
+    ("recall", "") => :recall
     ("save" | "open", "") => fail Refusal { message: "name a file, as in: {word} ridge.txt" }
     ("save", name) => :save(name)
     ("open", name) => :open(name)
@@ -59,6 +61,7 @@ const usage: List<List<Text>> = [
   ["power 23", "set or change any entry, at any time"],
   ["power", "edit an entry's present value"],
   ["show", "print the entries and the results"],
+  ["recall", "fill the blank entries with the values last used in earlier sessions"],
   ["save FILE", "save the finished worksheet as a plain report"],
   ["open FILE", "replace the entries with those of a saved report"],
   ["quit", "leave, as Ctrl-D does"],

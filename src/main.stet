@@ -2,12 +2,22 @@ import cli
 import io
 import unix { Terminal }
 import ./dialog
+import ./history
 import ./report_files
 import ./session { Session }
 
 // A file is only overwritten in a save that has asked, and been told yes.
 claim before io.save(_, _, _) inside report_files.save { last dialog.Dialog.confirm returned true }
-claim never uses files except [files.read, io.save, io.save_new]
+
+claim never uses files except [
+  files.read,
+  io.save,
+  io.save_new,
+  io.append_lines,
+  io.make_private_folders,
+]
+
+claim never uses io.append_lines except [history.History.record]
 
 // A worksheet for the link budget and yearly outage of a microwave hop. Type help at its prompt.
 data Options {}

@@ -9,7 +9,11 @@ import ./results
 // The example hop's entries, in the order that they are asked for.
 const answers = "20\n38.5\n42\n0.5\n0.75\n1.5\n18\n10\n-75\n32\n1\n99.995\n"
 
-fn with_tool(scene: fn()) { scenarios.run(main, autostart: false, scene) }
+const history_file = "state/hop/history"
+
+fn with_tool(scene: fn()) {
+  scenarios.run(main, autostart: false, settings: ["XDG_STATE_HOME=state"], scene)
+}
 
 fn type_lines(lines: Str) -> CommandResult { run_command("", input: lines) }
 
@@ -124,7 +128,7 @@ test "a file that can't be opened or saved leaves the worksheet as it was" with 
 test "whatever fails, an overwritten report is the old one or the new one" with scenarios {
   with_tool(() => {
     write_file("a.txt", "precious")
-    check_all_or_nothing("", input: answers + "save a.txt\ny\n")
+    check_all_or_nothing("", input: answers + "save a.txt\ny\n", ignored_files: [history_file])
   })
 }
 
@@ -136,5 +140,52 @@ test "of two sessions that save a new name at once, one has to ask" with scenari
     expect codes is (some(0), some(1)) | (some(1), some(0))
     winner = if codes.0 == 0 { example_hop } else { Entries { ..example_hop, power: 25 } }
     expect read_file("a.txt") == report.render(winner)
+  })
+}
+
+test "an earlier session's entries can be recalled and edited" with scenarios {
+  with_tool(() => {
+    expect type_lines("recall\n").stderr == "hop: no blank entry has a value to recall\n"
+    _ = type_lines(answers + "rain 42\nrain 4000\n")
+    expect type_lines("power 25\nrecall\nlength 12\nsave a.txt\n").exit_code == 0
+    expect read_file("a.txt")
+      == report.render(Entries { ..example_hop, power: 25, rain: 42, length: 12 })
+  })
+}
+
+test "recall goes on from an opened report, and not from the hop before it" with scenarios {
+  with_tool(() => {
+    _ = type_lines(answers + "save a.txt\nlength 30\nopen a.txt\npower 25\n")
+    _ = type_lines("recall\nsave b.txt\n")
+    expect read_file("b.txt") == report.render(Entries { ..example_hop, power: 25 })
+  })
+}
+
+test "a history line that was cut short isn't recalled, and spoils no other" with scenarios {
+  with_tool(() => {
+    _ = type_lines("")
+    write_file(history_file, "power 20.00\npower 2")
+    _ = type_lines("rain 42\n")
+    expect type_lines("recall\n").stdout.contains(Entries { power: 20, rain: 42 }.render())
+  })
+}
+
+test "sessions that run at once all have their entries kept" with scenarios {
+  with_tool(() => {
+    first = start_command("", piped_input: copy "power 1\nrain 2\n".bytes)
+    second = start_command("", piped_input: copy "length 3\ntarget 4\n".bytes)
+    expect first.wait_for_exit(1m) == 0 and second.wait_for_exit(1m) == 0
+    expect type_lines("recall\n").stdout
+      .contains(Entries { power: 1, rain: 2, length: 3, target: 4 }.render())
+  })
+}
+
+test "with nowhere to keep a history, the worksheet warns once and still works" with scenarios {
+  with_tool(() => {
+    write_file("state", "This isn't a folder.")
+    run = type_lines(answers + "save a.txt\n")
+    expect run.exit_code == 0 and run.stderr.lines().size == 1
+    expect run.stderr.starts_with("hop: entries aren't being kept for later sessions: ")
+    expect read_file("a.txt") == report.render(example_hop)
   })
 }

@@ -4,21 +4,25 @@ import printf
 import ./commands { Command, Refusal }
 import ./dialog { Dialog }
 import ./entries { Entries, Field }
+import ./history { History }
 import ./report_files
 import ./results
 
 // `editing` is an entry that the user named without a value, which is asked for next.
 pub type Session {
   dialog: Dialog,
+  history: History,
   entries: Entries = Entries {},
   editing: Field? = none,
   pub readonly has_refused: Bool = false,
 }
 
-pub fn Session.new() -> Session { Session { dialog: Dialog.new() } }
+pub fn Session.new() -> Session { Session { dialog: Dialog.new(), history: History.load() } }
 
 pub fn Session.run(edit self) {
   Console.print("Hop budget worksheet. Answer each question, or type help.")
+  if not @history.earlier.is_empty() { Console.print("Type recall to go on where you left off.") }
+
   loop {
     asked = @editing else @entries.blanks().first()
     line = @dialog.ask(asked.map(field => question(field))) else return
@@ -46,6 +50,7 @@ fn Session.carry_out(edit self, command: Command) -> Bool {
     :nothing | :change(_) => {}
     :enter(field, value) => @enter(field, value)
     :show => @show()
+    :recall => @recall()
     :save(name) => @save(name)
     :open(name) => @open(name)
     :help => Console.print(commands.help())
@@ -60,11 +65,22 @@ fn Session.carry_out(edit self, command: Command) -> Bool {
 fn Session.enter(edit self, field: Field, value: Str) {
   before = @entries.number(field)
   @entries = commands.enter(@entries, field, value)
+  @history.record(@entries, [field])
 
   number = @entries.number(field) else panic("it has just been entered")
   was = if before is some(earlier) { " (was {earlier})" } else { "" }
   Console.print("{field.label}: {field.quantity.with_unit(number)}{was}")
   @print_results()
+}
+
+fn Session.recall(edit self) {
+  filled = @history.recall(@entries)
+  if filled == @entries {
+    fail Refusal { message: "no blank entry has a value to recall" }
+  }
+
+  @entries = filled
+  @show()
 }
 
 fn Session.save(edit self, name: Str) {
@@ -74,6 +90,7 @@ fn Session.save(edit self, name: Str) {
 
 fn Session.open(edit self, name: Str) {
   @entries = report_files.open(name)
+  @history.record(@entries, Field.all)
   @show()
 }
 

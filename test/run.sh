@@ -1,6 +1,7 @@
 #!/bin/sh
 # Fills in a worksheet through a pipe to the built program, $PROGRAM. It runs in an empty folder.
 set -eu
+export XDG_STATE_HOME="$PWD/state"
 
 expect_line() {
   grep -qxF -- "$2" "$1" || { echo "expected '$2' in $1, but got: $(tail -n 40 "$1")"; exit 1; }
@@ -17,3 +18,6 @@ expect_line ridge.txt 'MEETS the 99.995 % target, with 1,171 s a year to spare.'
 
 printf '%s\n' 'open ridge.txt' 'target 99.999' 'save ridge.txt' y | "$PROGRAM" > out
 expect_line ridge.txt 'MISSES the 99.999 % target, by 90 s a year.'
+
+echo recall | "$PROGRAM" > out
+expect_line out 'MISSES the 99.999 % target, by 90 s a year.'
