@@ -19,8 +19,8 @@ pub data Refusal { message: Text }
 // `asked` is the entry that a number by itself answers, if the worksheet is asking for one.
 pub fn parse(line: Str, asked: Field?) -> Command {
   typed = line.trim()
-  first = typed.get(0) else return :nothing
-  if first is '0'..='9' | '+' | '-' | '.' {
+  if typed.is_empty() { return :nothing }
+  if is_bare_number(typed) {
     field = asked else fail Refusal { message: "say which entry to change, as in: power 23" }
     return :enter(field, typed)
   }
@@ -46,6 +46,14 @@ pub fn parse(line: Str, asked: Field?) -> Command {
   }
 }
 
+// Returns the line in a form that means the same whatever is being asked.
+pub fn spell_out(line: Str, asked: Field?) -> Text {
+  typed = line.trim()
+  if is_bare_number(typed) and asked is some(field) { "{field.word} {typed}" } else { typed }
+}
+
+fn is_bare_number(typed: Str) -> Bool { typed.get(0) is some('0'..='9' | '+' | '-' | '.') }
+
 const spaces = ascii_set(" \t")
 
 // Returns the entries with one set to `value`, which is a number and perhaps the entry's own unit.
@@ -64,6 +72,7 @@ const usage: List<List<Text>> = [
   ["recall", "fill the blank entries with the values last used in earlier sessions"],
   ["save FILE", "save the finished worksheet as a plain report"],
   ["open FILE", "replace the entries with those of a saved report"],
+  ["Up, Ctrl-R", "step or search through earlier entries, from any session"],
   ["quit", "leave, as Ctrl-D does"],
 ]
 

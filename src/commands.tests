@@ -29,3 +29,11 @@ test "any line is either understood or refused" (line: Text, asked: Field?) {
     expect entered.blanks() == Field.all.filter(other => other != field)
   }
 }
+
+test "a spelled-out answer sets the same entry at any other question" (
+  asked: Field,
+  other: Field?,
+) {
+  line = each("-75", " 12.5 km", "rain 42", "show")
+  expect parse(spell_out(line, asked), other) == parse(line, asked)
+}

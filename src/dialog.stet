@@ -1,23 +1,73 @@
-// Asks the user questions, and reads the answers a line at a time.
+// Asks the user questions. At a terminal that is done in a line editor with history, and anywhere
+// else by printing and reading plain lines.
 import io
 import printf
+import screen_io
+import terminal
+import unix { Terminal }
+import extra/prompt
 
-// `waiting` holds lines that have been read but not yet used.
-pub type Dialog { input: io.Reader, waiting: Deque<Text> = Deque() }
+// `history` is what the editor's Up key goes through. `waiting` holds lines that have been read but
+// not yet used.
+pub type Dialog {
+  has_editor: Bool,
+  history: List<Text>,
+  input: io.Reader,
+  waiting: Deque<Text> = Deque(),
+}
 
-pub fn Dialog.new() -> Dialog { Dialog { input: io.stdin() } }
+pub fn Dialog.new(take history: List<Text>) -> Dialog {
+  Dialog { has_editor: Terminal.is_terminal(:input), history, input: io.stdin() }
+}
 
-// Returns the next line, or none at the end of the input.
-pub fn Dialog.ask(edit self, question: Str?) -> Text? {
+pub fn Dialog.remember(edit self, line: Str) {
+  if @has_editor and not line.is_blank() and @history.last() != line { @history.push(line) }
+}
+
+// Returns the next line, or none at the end of the input. In the editor, the line starts as
+// `draft`.
+pub fn Dialog.ask(edit self, question: Str?, draft: Str) -> Text? {
   if @waiting.pop_front() is some(line) { return line }
+  if @has_editor {
+    return @edit_line(question else "hop", draft) catch terminal.NoTerminal {} {
+      @has_editor = false
+      @ask_plainly(question)
+    }
+  }
+
+  @ask_plainly(question)
+}
+
+fn Dialog.edit_line(edit self, label: Str, draft: Str) -> Text? {
+  // The editor is made anew, since its own history would keep a bare number without its name.
+  var editor = prompt.Input.new("{label}> ", copy @history)
+  editor.set_text(draft)
+  match terminal.prompt(screen => with screen_io.ScreenIo = screen { editor.read() }) {
+    :text(typed) => {
+      // A paste may hold several lines.
+      for line in typed.lines() { @waiting.push_back(line) }
+      @waiting.pop_front() else ""
+    }
+    :interrupted => ""
+    :eof => none
+  }
+}
+
+fn Dialog.ask_plainly(edit self, question: Str?) -> Text? {
   if question is some(text) { Console.print("{text}?") }
-  @read_line()
+  (try @input.read_line()).utf8_lossy()
 }
 
 // Only a yes is a yes.
 pub fn Dialog.confirm(edit self, question: Str) -> Bool {
+  if @has_editor {
+    return terminal.prompt(screen => with screen_io.ScreenIo = screen {
+      prompt.confirm(question, false) catch screen_io.Interrupted {} { false }
+    })
+  }
+
   Console.print("{printf.replace_control_chars(question)} [y/N]")
-  line = @read_line() else return false
+  line = @ask_plainly(none) else return false
   answer = line.trim().lower_ascii()
   if answer is "y" | "yes" { return true }
 
@@ -25,5 +75,3 @@ pub fn Dialog.confirm(edit self, question: Str) -> Bool {
   if answer is not "n" | "no" | "" { @waiting.push_back(line) }
   false
 }
-
-fn Dialog.read_line(edit self) -> Text? { (try @input.read_line()).utf8_lossy() }

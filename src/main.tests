@@ -1,5 +1,8 @@
 // These tests run the real main on a simulated machine.
-import server/scenarios { CommandResult, check_all_or_nothing, read_file }
+import extra/tui
+import server/scenarios {
+  CommandResult, HostProcess, becomes_true, check_all_or_nothing, read_file,
+}
 import server/scenarios { run_command, start_command, write_file }
 import ./entries { Entries }
 import ./examples { example_hop }
@@ -187,5 +190,83 @@ test "with nowhere to keep a history, the worksheet warns once and still works" 
     expect run.exit_code == 0 and run.stderr.lines().size == 1
     expect run.stderr.starts_with("hop: entries aren't being kept for later sessions: ")
     expect read_file("a.txt") == report.render(example_hop)
+  })
+}
+
+const up = "\u{1b}[A"
+const backspace = "\u{7f}"
+const control_c = "\u{3}"
+const control_d = "\u{4}"
+
+fn screen(app: HostProcess) -> Text {
+  var pane = tui.Pane.new(80, 24, 0)
+  _ = pane.push(app.terminal_output().bytes)
+  pane.frame(0).text()
+}
+
+// Types the keys, and waits for the screen to end with the text.
+fn press(app: HostProcess, keys: Str, expected: Str) {
+  app.type_text(keys)
+  _ = becomes_true(1s, () => screen(app).trim().ends_with(expected))
+  expect screen(app).trim().ends_with(expected)
+}
+
+fn start_at_terminal() -> HostProcess {
+  app = start_command("", has_terminal: true)
+  press(app, "", "Transmit power (dBm)>")
+  app
+}
+
+test "Up recalls an answer under its entry's name, in this session or a later one" with scenarios {
+  with_tool(() => {
+    first = start_at_terminal()
+    press(first, "20\r", "Transmit antenna gain (dBi)>")
+    press(first, up, "(dBi)> power 20")
+    first.signal(:kill)
+
+    second = start_at_terminal()
+    press(second, up, "(dBm)> power 20.00")
+    press(second, "{backspace}5\r", "Transmit power: 20.05 dBm\nTransmit antenna gain (dBi)>")
+    second.type_text(control_d)
+    expect second.wait_for_exit(1s) == 0
+  })
+}
+
+test "an entry's name brings up its value to edit, and Ctrl-C leaves it alone" with scenarios {
+  with_tool(() => {
+    app = start_at_terminal()
+    press(app, "20\r", "(dBi)>")
+    press(app, "power\r", "Transmit power (dBm)> 20.00")
+    press(app, "{backspace}7{control_c}", "(dBi)>")
+    press(app, "power\r", "Transmit power (dBm)> 20.00")
+    press(app, "{backspace}5\r", "20.05 dBm (was 20.00)\nTransmit antenna gain (dBi)>")
+  })
+}
+
+test "at a terminal, pasted answers are taken in turn, and overwriting needs a yes" with scenarios {
+  with_tool(() => {
+    write_file("a.txt", "precious")
+    app = start_at_terminal()
+    press(app, "\u{1b}[200~{answers}\u{1b}[201~\r", "to spare.\n\nhop>")
+    for refusal in ["\r", "n\r", control_c] {
+      press(app, "save a.txt\r", "a.txt exists. Overwrite it? [y/N]")
+      press(app, refusal, "a.txt is as it was\nhop>")
+      expect read_file("a.txt") == "precious"
+    }
+
+    press(app, "save a.txt\r", "[y/N]")
+    press(app, "y\r", "Saved a.txt.\nhop>")
+    expect read_file("a.txt") == report.render(example_hop)
+    app.type_text("quit\r")
+    expect app.wait_for_exit(1s) == 0
+  })
+}
+
+test "a terminal that can't run the editor gets plain lines" with scenarios {
+  scenarios.run(main, autostart: false, settings: ["XDG_STATE_HOME=state", "TERM=dumb"], () => {
+    app = start_command("", has_terminal: true)
+    app.type_text("20\rquit\r")
+    expect app.wait_for_exit(1s) == 0
+    expect app.stdout().contains("Transmit power: 20.00 dBm")
   })
 }

@@ -17,7 +17,10 @@ pub type Session {
   pub readonly has_refused: Bool = false,
 }
 
-pub fn Session.new() -> Session { Session { dialog: Dialog.new(), history: History.load() } }
+pub fn Session.new() -> Session {
+  kept = History.load()
+  Session { dialog: Dialog.new(kept.earlier), history: kept }
+}
 
 pub fn Session.run(edit self) {
   Console.print("Hop budget worksheet. Answer each question, or type help.")
@@ -25,7 +28,9 @@ pub fn Session.run(edit self) {
 
   loop {
     asked = @editing else @entries.blanks().first()
-    line = @dialog.ask(asked.map(field => question(field))) else return
+    draft = if @editing is some(field) { @entries.number(field) } else { none }
+    line = @dialog.ask(asked.map(field => question(field)), draft else "") else return
+    @dialog.remember(commands.spell_out(line, asked))
     goes_on = @carry_out(commands.parse(line, asked)) catch Refusal { message } {
       io.print_error("hop: {message}")
       @has_refused = true
