@@ -67,6 +67,12 @@ test "a refused answer is asked for again, and a blank one keeps the entry" with
   })
 }
 
+test "a refused line can't send escape codes to the terminal" with scenarios {
+  with_tool(() => {
+    expect type_lines("\u{1b}[31mred\n").stderr.starts_with("hop: \"\u{fffd}[31mred\" isn't")
+  })
+}
+
 test "help and quit" with scenarios {
   with_tool(() => {
     expect run_command("--help").stdout.contains("usage")

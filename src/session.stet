@@ -32,7 +32,7 @@ pub fn Session.run(edit self) {
     line = @dialog.ask(asked.map(field => question(field)), draft else "") else return
     @dialog.remember(commands.spell_out(line, asked))
     goes_on = @carry_out(commands.parse(line, asked)) catch Refusal { message } {
-      io.print_error("hop: {message}")
+      io.print_error("hop: {printf.replace_control_chars(message)}")
       @has_refused = true
       true
     }
