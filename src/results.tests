@@ -1,4 +1,5 @@
 import ./examples { example_hop }
+import ./units { Db, Dbm, Gain, Gigahertz, Kilometers, Loss, RainRate, Roughness }
 
 test "a finished worksheet's results" {
   expect render(example_hop) == """
@@ -43,4 +44,36 @@ test "a figure beyond its model's limits gets a note" {
   )
   expect render(hop).contains(words)
   expect cautions(Entries { ..example_hop, rain: 0 }) == []
+}
+
+fn printed(results: Str, label: Str) -> Db {
+  row = results.lines().filter_map(line => line.strip_prefix(label)).first()
+    else panic("{label} is printed")
+  Db.read(row.trim().cut(' ').0.replace(",", "")) else panic("{label} is a number")
+}
+
+// The claims stop at the budget's figures, so this checks the same rules on what the user reads.
+test "the printed figures keep the worksheet's rules" (
+  power: Dbm,
+  raised: Dbm,
+  tx_gain: Gain,
+  rx_feeder: Loss,
+  frequency: Gigahertz,
+  length: Kilometers,
+  rain: RainRate,
+  roughness: Roughness,
+) {
+  hop = Entries { ..example_hop, power, tx_gain, rx_feeder, frequency, length, rain, roughness }
+  text = render(hop)
+  level = power + tx_gain + 42 - 0.5 - rx_feeder - 1.5 - printed(text, "Path loss")
+  expect printed(text, "Received level") == level
+  expect printed(text, "Fade margin") == level + 75
+  expect printed(render(Entries { ..hop, power: raised }), "Fade margin")
+    == printed(text, "Fade margin") + (raised - power)
+
+  by_rain = printed(text, "Rain outage")
+  by_multipath = printed(text, "Multipath outage")
+  combined = printed(text, "Combined outage")
+  expect max(by_rain, by_multipath) <= combined <= min(by_rain + by_multipath, 31_536_000)
+  expect text.contains("MEETS") == (combined <= printed(text, "Allowed outage"))
 }
