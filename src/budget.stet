@@ -83,7 +83,9 @@ pub fn multipath_outage(entries: Entries) -> Seconds? {
 pub fn combined_outage(entries: Entries) -> Seconds? {
   claim match (rain_outage(entries), multipath_outage(entries)) {
     (some(rain), some(multipath)) => {
-      result is some(both) and max(rain, multipath) <= both <= min(rain + multipath, 31_536_000)
+      result is some(both)
+        and both == outage.combine(rain, multipath)
+        and max(rain, multipath) <= both <= min(rain + multipath, 31_536_000)
     }
     else => result is none
   }
