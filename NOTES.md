@@ -15,3 +15,18 @@ SPEC.md names no propagation model, so these are choices that a radio engineer s
 5. Changing one entry changes no other, and a refused line changes nothing.
 6. A saved file is never overwritten unless I said yes.
 7. An entry that I recall, or open from a report, has exactly the value that I entered.
+
+## Other rules
+- No entry has a default, and an unfinished worksheet can't be saved.
+- A value with too many decimal places, outside the range that `help` gives, or in another unit is refused, and never rounded or converted.
+- The path loss is rounded to the nearest hundredth of a decibel, and nothing else in the budget of decibels is rounded.
+- A year is 365 days. Outages are rounded up to whole seconds, and the allowed outage and the availability are rounded down.
+- A hop whose fade margin is zero or less counts as down all year, from each cause.
+- Below 0.001 % of the year, where P.530's rain curve ends, the rain outage follows the curve's tangent. That errs toward more outage.
+- A note follows the results from 20 GHz, where the air's absorption matters, when the margin is under 15 dB, and when the rain outage is beyond its model: over 100 GHz, over 60 km, or outside 0.001 % to 1 % of the year.
+- When an entry is being edited, Ctrl-C or a blank line leaves it as it was.
+- Opening a report reads its entries and works the results out again. Those entries go into the history, so that `recall` goes on from them.
+- Quitting doesn't ask about unsaved entries, since `recall` brings them back. Sessions that run at once share the history, and the last value entered wins.
+- If the history can't be read or written, the worksheet warns once and works without it.
+- Without the line editor, the line after an overwrite question answers it. A line that isn't yes or no keeps the file, and is then carried out as usual.
+- The exit code is 1 if input that isn't from a terminal had a line refused or a save declined, 2 for a wrong argument or input that can't be read, and otherwise 0.
