@@ -1,4 +1,5 @@
 import ./examples { example_hop }
+import ./radio_model { RainPath }
 import ./units { Gigahertz, Kilometers, RainRate, Roughness }
 
 test "a hop's budget, worked by hand" {
@@ -69,5 +70,95 @@ test "more power never adds outage" (
     expect by_rain <= worst_rain and by_multipath <= worst_multipath
     worst_rain = by_rain
     worst_multipath = by_multipath
+  }
+}
+
+type Margin = Db where 0.01 <= it <= 100
+
+fn path_of(
+  frequency: Gigahertz,
+  length: Kilometers,
+  rain: RainRate,
+  roughness: Roughness,
+) -> Entries {
+  Entries { ..example_hop, frequency, length, rain, roughness }
+}
+
+// Returns the hop with its power and threshold set so that it has this fade margin.
+fn with_margin(hop: Entries, margin: Margin) -> Entries {
+  loss = path_loss(hop) else panic("the path is entered")
+  Entries { ..hop, power: Dbm(loss - 100), threshold: Dbm(-22.25 - margin) }
+}
+
+// These were worked out by a separate program. The first four are under 315 s a year of rain, which
+// is past the end of P.530's curve.
+test "the outages of some typical hops, over several kinds of ground" {
+  (path, margin, by_rain, by_multipath) = each(
+    (path_of(18, 10, 32, 1), Margin(40), 213, 9),
+    (path_of(18, 10, 32, 4), Margin(50), 78, 4),
+    (path_of(6, 50, 42, 4), Margin(40), 1, 1420),
+    (path_of(7.5, 40, 60, 0.25), Margin(35), 104, 180),
+    (path_of(11, 25, 95, 2.5), Margin(38), 4416, 323),
+    (path_of(38, 2, 42, 1), Margin(30), 1179, 2),
+    (path_of(80, 1, 100, 4), Margin(45), 2063, 1),
+  )
+  hop = with_margin(path, margin)
+  expect fade_margin(hop) == margin
+  expect rain_outage(hop) == by_rain
+  expect multipath_outage(hop) == by_multipath
+}
+
+// Allows for the floats' own error, and for nothing else.
+fn is_rounded_up(seconds: Seconds?, percent: F64) -> Bool {
+  exact = percent * 315_360
+  seconds is some(whole)
+    and F64(whole) >= exact * (1 - 1e-9)
+    and F64(whole - 1) < exact * (1 + 1e-9)
+}
+
+fn expect_the_model(
+  frequency: Gigahertz,
+  length: Kilometers,
+  rain: RainRate,
+  roughness: Roughness,
+  margin: Margin,
+) {
+  hop = with_margin(path_of(frequency, length, rain, roughness), margin)
+  (gigahertz, kilometers) = (F64(frequency), F64(length))
+
+  // The loss is rounded to the nearest hundredth, from a constant that has four decimal places.
+  loss = path_loss(hop) else panic("the path is entered")
+  expect F64(loss).is_near(radio_model.path_loss(gigahertz, kilometers), 0.00502)
+
+  path = RainPath { gigahertz, kilometers, rain_rate: F64(rain) }
+  expect is_rounded_up(rain_outage(hop), path.outage_percent(F64(margin)))
+  expect is_rounded_up(
+    multipath_outage(hop),
+    radio_model.multipath_percent(gigahertz, kilometers, F64(roughness), F64(margin)),
+  )
+}
+
+test "the figures match a plain model, for any path" (
+  frequency: Gigahertz,
+  length: Kilometers,
+  rain: RainRate,
+  roughness: Roughness,
+  margin: Margin,
+) {
+  expect_the_model(frequency, length, rain, roughness, margin)
+}
+
+// Generated paths are mostly down for a second or all year, which hides a wrong formula.
+test "the figures match a plain model, for likely paths" {
+  frequencies: List<Gigahertz> = [2, 6.175, 9.999, 10, 10.5, 23, 80, 150]
+  lengths: List<Kilometers> = [0.35, 4.125, 30, 95]
+  climates: List<(RainRate, Roughness)> = [(0.75, 0.25), (32, 1), (63.25, 4), (145, 12.5)]
+  margins: List<Margin> = [0.01, 3.33, 14.99, 35.2, 61]
+  for frequency in frequencies {
+    for length in lengths {
+      for (rain, roughness) in climates {
+        for margin in margins { expect_the_model(frequency, length, rain, roughness, margin) }
+      }
+    }
   }
 }

@@ -1,4 +1,5 @@
 import math { pi }
+import ./radio_model { RainPath }
 
 test "free-space loss is 20 log(4 pi d / wavelength)" {
   gigahertz = each(1.0, 6.175, 38.0, 300.0)
@@ -18,11 +19,17 @@ test "multipath outage, worked by hand" {
 test "the rain coefficients match P.838's table" {
   (gigahertz, expected_k, expected_alpha) = each(
     (1.0, 0.0000259, 0.9691),
+    (4.0, 0.0001071, 1.6009),
     (6.0, 0.0007056, 1.5900),
+    (8.0, 0.004115, 1.3905),
     (10.0, 0.01217, 1.2571),
+    (15.0, 0.04481, 1.1233),
     (20.0, 0.09164, 1.0568),
     (30.0, 0.2403, 0.9485),
+    (40.0, 0.4431, 0.8673),
+    (80.0, 1.1704, 0.7115),
     (100.0, 1.3671, 0.6815),
+    (300.0, 1.6286, 0.6296),
   )
   (k, alpha) = rain_coefficients(gigahertz)
   expect is_close(k, expected_k)
@@ -45,4 +52,11 @@ test "a margin equal to a rain fade gives that fade's share of the year" {
 test "rain outage keeps falling past the end of P.530's curve, without a jump" {
   expect is_close(rain_fraction(18, 10, 32, 36.681), 1e-5)
   expect 0 < rain_fraction(18, 10, 32, 200) < rain_fraction(18, 10, 32, 100) < 1e-5
+}
+
+test "past its end, the rain outage is never less than P.530's curve would give" {
+  path = RainPath { gigahertz: each(2.0, 18.0, 80.0, 300.0), kilometers: 10, rain_rate: 32 }
+  percent = each(0.00099, 0.0009, 0.0005, 0.0003)
+  margin = path.curve(percent)
+  expect percent / 100 <= rain_fraction(path.gigahertz, 10, 32, margin) < 1e-5
 }
