@@ -59,6 +59,11 @@ pub proof fn margin_follows_power(entries: Entries, power: Dbm) {
 pub fn is_always_down(margin: Db) -> Bool { margin <= 0 }
 
 pub fn rain_outage(entries: Entries) -> Seconds? {
+  claim (result is none) == (fade_margin(entries) is none or entries.rain is none)
+  claim if result is some(down) and fade_margin(entries) is some(left) and left <= 0 {
+    down == 31_536_000
+  }
+
   margin = try fade_margin(entries)
   rain_rate = F64(try entries.rain)
   if is_always_down(margin) { return outage.year }
@@ -70,6 +75,11 @@ pub fn rain_outage(entries: Entries) -> Seconds? {
 }
 
 pub fn multipath_outage(entries: Entries) -> Seconds? {
+  claim (result is none) == (fade_margin(entries) is none or entries.roughness is none)
+  claim if result is some(down) and fade_margin(entries) is some(left) and left <= 0 {
+    down == 31_536_000
+  }
+
   margin = try fade_margin(entries)
   roughness = F64(try entries.roughness)
   if is_always_down(margin) { return outage.year }
@@ -97,7 +107,9 @@ pub fn verdict(entries: Entries) -> Verdict? {
   // The verdict goes by the combined outage.
   claim match (combined_outage(entries), entries.target) {
     (some(down), some(target)) => {
-      result is some(found) and (found is :meets(_)) == (outage.availability(down) >= target)
+      result is some(found)
+        and found == outage.judge(down, target)
+        and (found is :meets(_)) == (outage.availability(down) >= target)
     }
     else => result is none
   }

@@ -37,13 +37,23 @@ pub proof fn worse_parts_never_help(rain: Seconds, multipath: Seconds, worse: Se
   claim if worse >= multipath { combine(rain, worse) >= combine(rain, multipath) }
 }
 
+// Whether a hop with this outage is up for that share of a 365-day year, with no rounding.
+spec fn is_up_for(outage: Int, share: Percent) -> Bool {
+  (31_536_000 - outage) * 10_000_000 >= share.units * 31_536_000
+}
+
 // The most outage that the target allows.
 pub fn allowance(target: Availability) -> Seconds {
+  // That much outage meets the target, and one more second misses it.
+  claim is_up_for(result, target) and not is_up_for(result + 1, target)
+
   year * (full_availability - target.units) / full_availability
 }
 
 // Rounds down, so that it never shows a target as reached when it isn't.
 pub fn availability(outage: Seconds) -> Availability {
+  claim every share: Availability { (share <= result) == is_up_for(outage, share) }
+
   Percent.units((year - outage) * full_availability / year)
 }
 
@@ -56,6 +66,11 @@ pub fn judge(outage: Seconds, target: Availability) -> Verdict {
 
   // The availability that is printed never contradicts the verdict.
   claim (result is :meets(_)) == (availability(outage) >= target)
+
+  claim match result {
+    :meets(spare) => outage + spare == allowance(target)
+    :misses(excess) => outage - excess == allowance(target)
+  }
 
   allowed = allowance(target)
   if outage <= allowed { :meets(allowed - outage) } else { :misses(outage - allowed) }
