@@ -8,7 +8,7 @@ import ./outage { Seconds }
 pub fn render(entries: Entries) -> Text {
   var text = unicode.format_table(figures(entries), [:left, :right])
   if verdict_line(entries) is some(line) { text.add("{line}\n") }
-  for caution in cautions(entries) { text.add("Note: {caution}\n") }
+  for caution in cautions(entries) { text.add("Note: {caution.words()}\n") }
   text
 }
 
@@ -60,37 +60,77 @@ fn verdict_line(entries: Entries) -> Text? {
   }
 }
 
-// Says where a figure is outside what its formula was made for.
-fn cautions(entries: Entries) -> List<Text> {
-  var found = List<Text>()
+// The ways in which a figure can be outside what its formula was made for.
+type Caution = absorption | no_margin | rain_extrapolated(RainLimit) | thin_margin
+
+// The limits of ITU-R P.530's rain method.
+table RainLimit | words: Str {
+  frequency     | "100 GHz"
+  length        | "60 km"
+  most_outage   | "1 % of a year"
+  least_outage  | "315 s a year"
+}
+
+fn Caution.words(self) -> Text {
+  match self {
+    :absorption => "the path loss leaves out absorption by the air, which matters from 20 GHz."
+    :no_margin => "the hop has no fade margin, so it counts as down all year."
+    :rain_extrapolated(limit) => {
+      "the rain outage is extrapolated, since its model stops at {limit.words}."
+    }
+    :thin_margin => "the multipath outage may be too low, since its model needs a 15 dB margin."
+  }
+}
+
+fn cautions(entries: Entries) -> List<Caution> {
+  claim result.has(:absorption)
+    == (entries.frequency is some(band) and band >= 20 and entries.length is not none)
+  claim result.has(:no_margin) == (budget.fade_margin(entries) is some(left) and left <= 0)
+  claim result.has(:thin_margin)
+    == (entries.roughness is not none
+      and budget.fade_margin(entries) is some(left)
+      and 0 < left < 15)
+  claim every limit: RainLimit {
+    result.has(:rain_extrapolated(limit))
+      == (rain_model_limit(entries) == limit and not result.has(:no_margin))
+  }
+
+  var found = List<Caution>()
   if entries.frequency is some(frequency) and frequency >= 20 and entries.length is not none {
-    found.push("the path loss leaves out absorption by the air, which matters from 20 GHz.")
+    found.push(:absorption)
   }
 
   margin = budget.fade_margin(entries) else return found
   if budget.is_always_down(margin) {
-    found.push("the hop has no fade margin, so it counts as down all year.")
+    found.push(:no_margin)
     return found
   }
 
-  if rain_model_limit(entries) is some(limit) {
-    found.push("the rain outage is extrapolated, since its model stops at {limit}.")
-  }
-
-  if margin < 15 and entries.roughness is not none {
-    found.push("the multipath outage may be too low, since its model needs a 15 dB margin.")
-  }
-
+  if rain_model_limit(entries) is some(limit) { found.push(:rain_extrapolated(limit)) }
+  if margin < 15 and entries.roughness is not none { found.push(:thin_margin) }
   found
 }
 
-// Returns the limit of ITU-R P.530's rain method that this hop is beyond, if any.
-fn rain_model_limit(entries: Entries) -> Str? {
+// Returns the first limit that this hop is beyond, if any.
+fn rain_model_limit(entries: Entries) -> RainLimit? {
+  claim match (budget.rain_outage(entries), entries.frequency, entries.length) {
+    (some(down), some(band), some(path)) if entries.rain != 0 => {
+      match result {
+        none => band <= 100 and path <= 60 and 316 <= down <= 315_360
+        some(:frequency) => band > 100
+        some(:length) => path > 60
+        some(:most_outage) => down > 315_360
+        some(:least_outage) => down < 316
+      }
+    }
+    else => result is none
+  }
+
   seconds = try budget.rain_outage(entries)
   if entries.rain == 0 { return none }
-  if (try entries.frequency) > 100 { return "100 GHz" }
-  if (try entries.length) > 60 { return "60 km" }
-  if seconds > outage.year / 100 { return "1 % of a year" }
-  if seconds <= outage.year / 100_000 { return "315 s a year" }
+  if (try entries.frequency) > 100 { return :frequency }
+  if (try entries.length) > 60 { return :length }
+  if seconds > outage.year / 100 { return :most_outage }
+  if seconds <= outage.year / 100_000 { return :least_outage }
   none
 }

@@ -28,7 +28,11 @@ test "an unfinished worksheet shows the figures that it can" {
 }
 
 test "long outages are also given in a larger unit" {
+  expect in_larger_unit(59) is none
+  expect in_larger_unit(60) == "1.0 minutes"
+  expect in_larger_unit(3600) == "1.0 hours"
   expect in_larger_unit(5400) == "1.5 hours"
+  expect in_larger_unit(86_400) == "1.0 days"
   expect in_larger_unit(outage.year) == "365.0 days"
 }
 
@@ -44,6 +48,46 @@ test "a figure beyond its model's limits gets a note" {
   )
   expect render(hop).contains(words)
   expect cautions(Entries { ..example_hop, rain: 0 }) == []
+}
+
+test "each note starts exactly at its limit" {
+  (within, beyond, words) = each(
+    (
+      Entries { ..example_hop, frequency: 19.999 },
+      Entries { ..example_hop, frequency: 20 },
+      "the path loss leaves out absorption by the air, which matters from 20 GHz.",
+    ),
+    (
+      Entries { ..example_hop, threshold: -54.80 },
+      Entries { ..example_hop, threshold: -54.79 },
+      "the multipath outage may be too low, since its model needs a 15 dB margin.",
+    ),
+    (
+      Entries { ..example_hop, threshold: -39.81 },
+      Entries { ..example_hop, threshold: -39.80 },
+      "the hop has no fade margin, so it counts as down all year.",
+    ),
+    (
+      Entries { ..example_hop, length: 60 },
+      Entries { ..example_hop, length: 60.001 },
+      "the rain outage is extrapolated, since its model stops at 60 km.",
+    ),
+    (
+      Entries { ..example_hop, frequency: 100 },
+      Entries { ..example_hop, frequency: 100.001 },
+      "the rain outage is extrapolated, since its model stops at 100 GHz.",
+    ),
+  )
+  expect not render(within).contains(words)
+  expect render(beyond).contains("\nNote: {words}\n")
+}
+
+test "the rain note starts where the printed outage leaves its model" {
+  last_within = Entries { ..example_hop, power: 21.48 }
+  first_beyond = Entries { ..example_hop, power: 21.49 }
+  expect budget.rain_outage(last_within) == 316 and cautions(last_within) == []
+  expect budget.rain_outage(first_beyond) == 315
+  expect cautions(first_beyond) == [:rain_extrapolated(:least_outage)]
 }
 
 fn printed(results: Str, label: Str) -> Db {
