@@ -18,6 +18,15 @@ pub data Refusal { message: Text }
 
 // `asked` is the entry that a number by itself answers, if the worksheet is asking for one.
 pub fn parse(line: Str, asked: Field?) -> Command {
+  // A line only sets the entry that it names, or the one that is being asked for.
+  claim if succeeds and result is :enter(field, _) {
+    if is_bare_number(line.trim()) { asked == field } else { begins_with(line, field.word) }
+  }
+
+  // The commands that set several entries have to be named too.
+  claim if succeeds and result is :recall { begins_with(line, "recall") }
+  claim if succeeds and result is :open(_) { begins_with(line, "open") }
+
   typed = line.trim()
   if typed.is_empty() { return :nothing }
   if is_bare_number(typed) {
@@ -46,6 +55,11 @@ pub fn parse(line: Str, asked: Field?) -> Command {
   }
 }
 
+spec fn begins_with(line: Str, word: Str) -> Bool {
+  typed = line.trim()
+  word.size <= typed.size and typed.bytes[..word.size].lower_ascii() == word.bytes
+}
+
 // Returns the line in a form that means the same whatever is being asked.
 pub fn spell_out(line: Str, asked: Field?) -> Text {
   typed = line.trim()
@@ -58,6 +72,8 @@ const spaces = ascii_set(" \t")
 
 // Returns the entries with one set to `value`, which is a number and perhaps the entry's own unit.
 pub fn enter(entries: Entries, field: Field, value: Str) -> Entries {
+  claim if succeeds { result.differs_only_in(field, entries) }
+
   number = value.lower_ascii().trim_suffix(field.quantity.unit.lower_ascii()).trim()
   entries.with_entry(field, number) else fail Refusal {
     message: "{field.word} takes a number {field.quantity.describe_range()}, not \"{value}\"",

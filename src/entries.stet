@@ -40,9 +40,7 @@ pub data Entries {
 // out of range or would have to be rounded.
 pub fn Entries.with_entry(self, field: Field, number: Str) -> Entries? {
   // No other entry changes.
-  claim if result is some(changed) {
-    every other: Field { other == field or changed.units(other) == @units(other) }
-  }
+  claim if result is some(changed) { changed.differs_only_in(field, self) }
 
   var changed = self
   match field {
@@ -63,8 +61,19 @@ pub fn Entries.with_entry(self, field: Field, number: Str) -> Entries? {
   changed
 }
 
+pub spec fn Entries.differs_only_in(self, field: Field, before: Entries) -> Bool {
+  every other: Field { other == field or @units(other) == before.units(other) }
+}
+
+// Every entry that had been made before still has its value.
+pub spec fn Entries.keeps_all_of(self, before: Entries) -> Bool {
+  every field: Field {
+    before.units(field) is none or @units(field) == before.units(field)
+  }
+}
+
 // An entry's value, as a count of its smallest step.
-spec fn Entries.units(self, field: Field) -> Int? {
+pub spec fn Entries.units(self, field: Field) -> Int? {
   match field {
     :power => @power?.units
     :tx_gain => @tx_gain?.units

@@ -42,8 +42,12 @@ pub fn History.record(edit self, entries: Entries, fields: [Field]) {
 
 // Returns the entries with each blank filled by the last value that an earlier session gave it.
 pub fn History.recall(self, entries: Entries) -> Entries {
+  claim if succeeds { result.keeps_all_of(entries) }
+
   var filled = entries
   for field in entries.blanks() {
+    invariant filled.keeps_all_of(entries)
+
     line = @earlier.last_where(line => line.cut(' ').0 == field.word) else continue
     (_, value) = entry_in(line) else panic("only whole entries are loaded")
     filled = commands.enter(filled, field, value)

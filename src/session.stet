@@ -30,14 +30,41 @@ pub fn Session.run(edit self) {
     asked = @editing else @entries.blanks().first()
     draft = if @editing is some(field) { @entries.number(field) } else { none }
     line = @dialog.ask(asked.map(field => question(field)), draft else "") else return
-    @dialog.remember(commands.spell_out(line, asked))
-    goes_on = @carry_out(commands.parse(line, asked)) catch Refusal { message } {
-      io.print_error("hop: {printf.replace_control_chars(message)}")
-      @has_refused = true
-      true
-    }
+    if @take_line(line, asked) is :quit { return }
+  }
+}
 
-    if not goes_on { return }
+type Outcome = done | refused | quit
+
+fn Session.take_line(edit self, line: Str, asked: Field?) -> Outcome {
+  // A line changes only the entries that it's about.
+  claim if commands.parse(line, asked) returns command {
+    may_change(command, old @entries, @entries)
+  } else {
+    fails or result is :refused
+  }
+
+  // A line that's refused changes no entry, and nothing that later sessions would recall.
+  claim if fails or result is :refused {
+    @entries == old @entries and @editing == old @editing and History.record never called
+  }
+
+  claim if succeeds { @has_refused == (old @has_refused or result is :refused) }
+
+  @dialog.remember(commands.spell_out(line, asked))
+  @carry_out(commands.parse(line, asked)) catch Refusal { message } {
+    io.print_error("hop: {printf.replace_control_chars(message)}")
+    @has_refused = true
+    :refused
+  }
+}
+
+spec fn may_change(command: Command, before: Entries, after: Entries) -> Bool {
+  match command {
+    :enter(field, _) => after.differs_only_in(field, before)
+    :recall => after.keeps_all_of(before)
+    :open(_) => true
+    :nothing | :change(_) | :show | :save(_) | :help | :quit => after == before
   }
 }
 
@@ -46,8 +73,7 @@ fn question(field: Field) -> Text {
   if unit.is_empty() { field.label } else { "{field.label} ({unit})" }
 }
 
-// Returns false when the user has quit.
-fn Session.carry_out(edit self, command: Command) -> Bool {
+fn Session.carry_out(edit self, command: Command) -> Outcome {
   // A line that's refused changes no entry.
   claim if fails { @entries == old @entries }
 
@@ -59,12 +85,12 @@ fn Session.carry_out(edit self, command: Command) -> Bool {
     :save(name) => @save(name)
     :open(name) => @open(name)
     :help => Console.print(commands.help())
-    :quit => return false
+    :quit => return :quit
   }
 
   // This comes last, so that a refused answer is asked for again.
   @editing = if command is :change(field) { field } else { none }
-  true
+  :done
 }
 
 fn Session.enter(edit self, field: Field, value: Str) {
