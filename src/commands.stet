@@ -72,12 +72,19 @@ const spaces = ascii_set(" \t")
 
 // Returns the entries with one set to `value`, which is a number and perhaps the entry's own unit.
 pub fn enter(entries: Entries, field: Field, value: Str) -> Entries {
-  claim if succeeds { result.differs_only_in(field, entries) }
+  claim succeeds == (field.units_in(without_unit(value, field)) is not none)
+  claim if succeeds {
+    result.units(field) == field.units_in(without_unit(value, field))
+      and result.differs_only_in(field, entries)
+  }
 
-  number = value.lower_ascii().trim_suffix(field.quantity.unit.lower_ascii()).trim()
-  entries.with_entry(field, number) else fail Refusal {
+  entries.with_entry(field, without_unit(value, field)) else fail Refusal {
     message: "{field.word} takes a number {field.quantity.describe_range()}, not \"{value}\"",
   }
+}
+
+pub fn without_unit(value: Str, field: Field) -> Text {
+  value.lower_ascii().trim_suffix(field.quantity.unit.lower_ascii()).trim()
 }
 
 const usage: List<List<Text>> = [

@@ -42,6 +42,12 @@ pub fn Entries.with_entry(self, field: Field, number: Str) -> Entries? {
   // No other entry changes.
   claim if result is some(changed) { changed.differs_only_in(field, self) }
 
+  // Every number in the entry's range is taken, exactly as it was written, and no other is.
+  claim match result {
+    some(changed) => changed.units(field) is some(units) and field.units_in(number) == units
+    none => field.units_in(number) is none
+  }
+
   var changed = self
   match field {
     :power => changed.power = try Dbm.of(try Db.read(number))
@@ -59,6 +65,21 @@ pub fn Entries.with_entry(self, field: Field, number: Str) -> Entries? {
   }
 
   changed
+}
+
+// The value that a number gives this entry, as a count of its smallest step, if it's in range.
+pub spec fn Field.units_in(self, number: Str) -> Int? {
+  (units, lowest, highest) = match @quantity {
+    :level | :gain => (Db.read(number)?.units, -20_000, 20_000)
+    :loss => (Db.read(number)?.units, 0, 20_000)
+    :frequency => (Thousandths.read(number)?.units, 1000, 300_000)
+    :length => (Thousandths.read(number)?.units, 1, 1_000_000)
+    :rain_rate => (Hundredths.read(number)?.units, 0, 100_000)
+    :roughness => (Hundredths.read(number)?.units, 1, 10_000)
+    :availability => (Percent.read(number)?.units, 0, 10_000_000)
+  }
+
+  if units is some(count) and lowest <= count <= highest { count } else { none }
 }
 
 pub spec fn Entries.differs_only_in(self, field: Field, before: Entries) -> Bool {
@@ -92,6 +113,12 @@ pub spec fn Entries.units(self, field: Field) -> Int? {
 
 // Returns an entry's value with all of its decimal places, or none if it is blank.
 pub fn Entries.number(self, field: Field) -> Text? {
+  // What is shown, saved or kept for later reads back as the same value.
+  claim match result {
+    some(number) => @units(field) is some(units) and field.units_in(number) == units
+    none => @units(field) is none
+  }
+
   match field {
     :power => "{try @power}"
     :tx_gain => "{try @tx_gain}"

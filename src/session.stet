@@ -44,6 +44,16 @@ fn Session.take_line(edit self, line: Str, asked: Field?) -> Outcome {
     fails or result is :refused
   }
 
+  // A value in range is always taken, and the entry then holds exactly that value.
+  claim if commands.parse(line, asked) returns command {
+    if command is :enter(field, value) {
+      match field.units_in(commands.without_unit(value, field)) {
+        some(units) => succeeds and result is :done and @entries.units(field) == units
+        none => succeeds and result is :refused
+      }
+    }
+  }
+
   // A line that's refused changes no entry, and nothing that later sessions would recall.
   claim if fails or result is :refused {
     @entries == old @entries and @editing == old @editing and History.record never called
