@@ -58,8 +58,18 @@ fn Dialog.ask_plainly(edit self, question: Str?) -> Text? {
   (try @input.read_line()).utf8_lossy()
 }
 
+spec fn is_yes(line: Str) -> Bool {
+  word = line.trim().lower_ascii()
+  word == "y" or word == "yes"
+}
+
 // Only a yes is a yes.
 pub fn Dialog.confirm(edit self, question: Str) -> Bool {
+  claim if succeeds and result {
+    last prompt.confirm(_, default) returned true and default == false
+      or last Dialog.ask_plainly returned answer and answer is some(line) and is_yes(line)
+  }
+
   if @has_editor {
     return terminal.prompt(screen => with screen_io.ScreenIo = screen {
       prompt.confirm(question, false) catch screen_io.Interrupted {} { false }

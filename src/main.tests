@@ -3,7 +3,7 @@ import extra/tui
 import server/scenarios {
   CommandResult, HostProcess, becomes_true, check_all_or_nothing, read_file,
 }
-import server/scenarios { run_command, start_command, write_file }
+import server/scenarios { run_command, set_disk_fault, start_command, wait_for, write_file }
 import ./entries { Entries }
 import ./examples { example_hop }
 import ./report
@@ -131,6 +131,28 @@ test "a file that can't be opened or saved leaves the worksheet as it was" with 
 
       """
     expect read_file("a.txt") == report.render(example_hop)
+  })
+}
+
+test "a save that the disk has no room for is refused, and can be tried again" with scenarios {
+  with_tool(() => {
+    write_file("old.txt", "precious")
+    app = start_command("")
+    app.type_text(answers)
+    wait_for(1s, () => app.stdout().contains("MEETS"))
+
+    set_disk_fault(:full)
+    app.type_text("save new.txt\nsave old.txt\ny\n")
+    wait_for(1s, () => app.stderr().lines().size == 2)
+    expect app.stderr().starts_with("hop: can't save new.txt: ")
+    expect app.stderr().contains("\nhop: can't save old.txt: ")
+    expect not app.stdout().contains("Saved")
+    expect read_file("new.txt") is none and read_file("old.txt") == "precious"
+
+    set_disk_fault(:ok)
+    app.type_text("save new.txt\nquit\n")
+    expect app.wait_for_exit(1s) == 1
+    expect read_file("new.txt") == report.render(example_hop)
   })
 }
 
@@ -264,6 +286,23 @@ test "at a terminal, pasted answers are taken in turn, and overwriting needs a y
     press(app, "y\r", "Saved a.txt.\nhop>")
     expect read_file("a.txt") == report.render(example_hop)
     app.type_text("quit\r")
+    expect app.wait_for_exit(1s) == 0
+  })
+}
+
+test "at a terminal, a line that was meant for the worksheet isn't taken for a yes" with scenarios {
+  with_tool(() => {
+    write_file("a.txt", "precious")
+    app = start_at_terminal()
+
+    // This y was pasted before the question was asked.
+    press(app, "\u{1b}[200~{answers}save a.txt\ny\n\u{1b}[201~\r", "Overwrite it? [y/N]")
+    press(app, "save yard.txt\r", "Type y or n.")
+    press(app, control_c, "hop>")
+    expect read_file("a.txt") == "precious"
+
+    // A person has seen the refusals, so they don't change the exit code.
+    app.type_text(control_d)
     expect app.wait_for_exit(1s) == 0
   })
 }

@@ -2,12 +2,31 @@
 import io
 import ./commands { Refusal }
 import ./dialog { Dialog }
-import ./entries { Entries }
+import ./entries { Entries, Field }
 import ./report
 
 pub fn save(entries: Entries, name: Str, edit user: Dialog) {
   // A save is never reported unless the file was written.
   claim if succeeds { io.save_new returned _ or io.save returned _ }
+
+  // What's written is the report of these entries, under the name that was given.
+  claim before io.save_new(to, data, _) {
+    identical(to, path_of(name)) and data == report.render(entries).bytes
+  }
+
+  claim before io.save(to, data, _) {
+    identical(to, path_of(name)) and data == report.render(entries).bytes
+  }
+
+  // An unfinished worksheet isn't saved.
+  claim if succeeds {
+    every field: Field { entries.units(field) is not none }
+  }
+
+  // The question that allows an overwrite names that file, and is only asked if the name is taken.
+  claim before Dialog.confirm(_, question) {
+    question == "{name} exists. Overwrite it?" and last save_if_new returned false
+  }
 
   blanks = entries.blanks()
   if not blanks.is_empty() {

@@ -87,6 +87,11 @@ fn Session.carry_out(edit self, command: Command) -> Outcome {
   // A line that's refused changes no entry.
   claim if fails { @entries == old @entries }
 
+  // Only `save` writes a report, and it's of the entries as they stand.
+  claim before report_files.save(saved, name, _) {
+    command is :save(typed) and name == typed and saved == old @entries
+  }
+
   match command {
     :nothing | :change(_) => {}
     :enter(field, value) => @enter(field, value)
