@@ -4,10 +4,11 @@ import server/scenarios {
   CommandResult, HostProcess, becomes_true, check_all_or_nothing, read_file,
 }
 import server/scenarios { run_command, set_disk_fault, start_command, wait_for, write_file }
-import ./entries { Entries }
+import ./entries { Entries, Field }
 import ./examples { example_hop }
 import ./report
 import ./results
+import ./session_model { Hop, Sitting, Step }
 
 // The example hop's entries, in the order that they are asked for.
 const answers = "20\n38.5\n42\n0.5\n0.75\n1.5\n18\n10\n-75\n32\n1\n99.995\n"
@@ -65,6 +66,47 @@ test "a refused answer is asked for again, and a blank one keeps the entry" with
     expect type_lines(answers + "length\n0\n12\n").stdout.contains("12.000 km (was 10.000)")
     expect type_lines(answers + "length\n\n12\n").exit_code == 1
   })
+}
+
+// Runs a session for each list of steps, and compares all that it prints and saves with the model.
+fn expect_the_model(sessions: [List<Step>]) {
+  with_tool(() => {
+    var disk = session_model.Disk {}
+    for steps in sessions {
+      expected = Sitting.of(disk, steps)
+      disk = expected.disk
+
+      run = type_lines(expected.typed)
+      expect run.stdout == expected.printed
+      expect run.stderr.lines().size == expected.refusals
+      expect run.exit_code == min(expected.refusals, 1)
+      for file in session_model.File.all { expect read_file(file.name) == disk.report(file) }
+    }
+  })
+}
+
+fn all_answers(hop: Hop) -> List<Step> { List.filled(12, Step.answer(hop)) }
+
+type Steps = List<Step> where it.size <= 24
+
+// The second session finishes and saves a worksheet, which generated steps seldom would.
+test "sessions agree with a plain model" (first: Steps, second: Steps, third: Steps)
+    with scenarios {
+  expect_the_model([
+    first,
+    all_answers(:example) + [:save(:ridge, true)] + second,
+    third,
+    [:recall],
+  ])
+}
+
+test "changing any one entry of a finished worksheet leaves the others alone" with scenarios {
+  changes = Field.all.flat_map(field => {
+    steps: List<Step> = [:set(field, :other), :show, :name(field), :answer(:example), :show]
+    steps
+  })
+
+  expect_the_model([all_answers(:example) + changes, [:recall]])
 }
 
 test "a refused line can't send escape codes to the terminal" with scenarios {

@@ -1,0 +1,211 @@
+// A plain model of the worksheet, from README.md and NOTES.md. For each step it says what is typed,
+// and all that the program should print and save. It only borrows the layout of the tables and the
+// report, which have tests of their own.
+import ./entries { Entries, Field }
+import ./examples { example_hop }
+import ./report
+import ./results
+
+// Each entry is blank, or has the value that it has in one of two hops.
+pub type Hop = example | other
+type Sheet = [Hop?; 12]
+
+const other_hop = Entries {
+  power: -3.07,
+  tx_gain: 44.01,
+  rx_gain: 39.99,
+  tx_feeder: 2.25,
+  rx_feeder: 0,
+  branching: 3.1,
+  frequency: 7.425,
+  length: 31.007,
+  threshold: -81.5,
+  rain: 63.25,
+  roughness: 4,
+  target: 99.99901,
+}
+
+// In the order that they are asked for.
+const rows: List<Row> = [
+  row("power", "Transmit power", "dBm", "20.00", "-3.07"),
+  row("tx-gain", "Transmit antenna gain", "dBi", "38.50", "44.01"),
+  row("rx-gain", "Receive antenna gain", "dBi", "42.00", "39.99"),
+  row("tx-feeder", "Transmit feeder loss", "dB", "0.50", "2.25"),
+  row("rx-feeder", "Receive feeder loss", "dB", "0.75", "0.00"),
+  row("branching", "Branching loss, both ends", "dB", "1.50", "3.10"),
+  row("frequency", "Frequency", "GHz", "18.000", "7.425"),
+  row("length", "Path length", "km", "10.000", "31.007"),
+  row("threshold", "Receiver threshold", "dBm", "-75.00", "-81.50"),
+  row("rain", "Rain rate at 0.01 %", "mm/h", "32.00", "63.25"),
+  row("roughness", "Terrain roughness factor", "", "1.00", "4.00"),
+  row("target", "Availability target", "%", "99.99500", "99.99901"),
+]
+
+data Row { word: Text, label: Text, unit: Text, numbers: List<Text> }
+
+fn row(word: Str, label: Str, unit: Str, example: Str, other: Str) -> Row {
+  Row { word, label, unit, numbers: [example, other] }
+}
+
+fn hop_at(sheet: Sheet, field: Field) -> Entries {
+  match sheet[Int(field)] {
+    none => Entries {}
+    some(:example) => example_hop
+    some(:other) => other_hop
+  }
+}
+
+fn entries_of(sheet: Sheet) -> Entries {
+  Entries {
+    power: hop_at(sheet, :power).power,
+    tx_gain: hop_at(sheet, :tx_gain).tx_gain,
+    rx_gain: hop_at(sheet, :rx_gain).rx_gain,
+    tx_feeder: hop_at(sheet, :tx_feeder).tx_feeder,
+    rx_feeder: hop_at(sheet, :rx_feeder).rx_feeder,
+    branching: hop_at(sheet, :branching).branching,
+    frequency: hop_at(sheet, :frequency).frequency,
+    length: hop_at(sheet, :length).length,
+    threshold: hop_at(sheet, :threshold).threshold,
+    rain: hop_at(sheet, :rain).rain,
+    roughness: hop_at(sheet, :roughness).roughness,
+    target: hop_at(sheet, :target).target,
+  }
+}
+
+pub type File = ridge | valley
+
+// `save` only types its answer if it will be asked for one.
+pub type Step =
+  | set(Field, Hop)
+  | answer(Hop)
+  | name(Field)
+  | blank
+  | out_of_range(Field)
+  | nonsense
+  | show
+  | recall
+  | save(File, is_yes: Bool)
+  | open(File)
+
+// What outlasts a session.
+pub data Disk { last_entered: Sheet = [none; 12], reports: Map<File, Sheet> = Map() }
+
+pub fn Disk.report(self, file: File) -> Text? { report.render(entries_of(try @reports.get(file))) }
+
+pub data Sitting {
+  disk: Disk,
+  earlier: Sheet,
+  sheet: Sheet = [none; 12],
+  editing: Int? = none,
+  typed: Text = "",
+  printed: Text = "",
+  refusals: Int = 0,
+}
+
+pub fn Sitting.of(disk: Disk, steps: [Step]) -> Sitting {
+  var sitting = Sitting { disk, earlier: disk.last_entered }
+  sitting.print("Hop budget worksheet. Answer each question, or type help.")
+  if disk.last_entered.any(hop => hop is not none) {
+    sitting.print("Type recall to go on where you left off.")
+  }
+
+  sitting.ask()
+  for step in steps {
+    if sitting.accepts(step) {
+      sitting.editing = if step is :name(field) { Int(field) } else { none }
+    } else {
+      sitting.refusals += 1
+    }
+
+    sitting.ask()
+  }
+
+  sitting
+}
+
+fn Sitting.print(edit self, line: Str) { @printed.add("{line}\n") }
+fn Sitting.type_line(edit self, line: Str) { @typed.add("{line}\n") }
+fn Sitting.asked(self) -> Int? { @editing else @sheet.find_where(hop => hop is none) }
+
+fn Sitting.ask(edit self) {
+  asked = rows[@asked() else return]
+  @print(if asked.unit == "" { "{asked.label}?" } else { "{asked.label} ({asked.unit})?" })
+}
+
+fn Sitting.accepts(edit self, step: Step) -> Bool {
+  match step {
+    :set(field, hop) => {
+      named = rows[Int(field)]
+      @type_line("{named.word} {named.numbers[Int(hop)]} {named.unit}")
+      @set(Int(field), hop)
+    }
+    :answer(hop) => {
+      @type_line(rows[@asked() else 0].numbers[Int(hop)])
+      @set(@asked() else return false, hop)
+    }
+    :name(field) => @type_line(rows[Int(field)].word)
+    :blank => @type_line("")
+    :out_of_range(field) => {
+      @type_line("{rows[Int(field)].word} 1001")
+      return false
+    }
+    :nonsense => {
+      @type_line("powers 23")
+      return false
+    }
+    :show => {
+      @type_line("show")
+      @show()
+    }
+    :recall => {
+      @type_line("recall")
+      before = @sheet
+      for at in 0..12 { @sheet[at] = before[at] else @earlier[at] }
+      if @sheet == before { return false }
+      @show()
+    }
+    :save(file, is_yes) => return @saves(file, is_yes)
+    :open(file) => {
+      @type_line("open {file.name}")
+      @sheet = @disk.reports.get(file) else return false
+      @disk.last_entered = @sheet
+      @show()
+    }
+  }
+
+  true
+}
+
+fn Sitting.set(edit self, at: Int, hop: Hop) {
+  changed = rows[at]
+  value = "{changed.numbers[Int(hop)]} {changed.unit}"
+  was = if @sheet[at] is some(before) { " (was {changed.numbers[Int(before)]})" } else { "" }
+  @sheet[at] = hop
+  @disk.last_entered[at] = hop
+  @print("{changed.label}: {value.trim()}{was}")
+  @print_results()
+}
+
+fn Sitting.saves(edit self, file: File, is_yes: Bool) -> Bool {
+  @type_line("save {file.name}")
+  if @sheet.any(hop => hop is none) { return false }
+  if @disk.reports.has(file) {
+    @print("{file.name} exists. Overwrite it? [y/N]")
+    @type_line(if is_yes { "y" } else { "n" })
+    if not is_yes { return false }
+  }
+
+  @disk.reports[file] = @sheet
+  @print("Saved {file.name}.")
+  true
+}
+
+fn Sitting.show(edit self) {
+  @print(entries_of(@sheet).render())
+  @print_results()
+}
+
+fn Sitting.print_results(edit self) {
+  text = results.render(entries_of(@sheet))
+  if text != "" { @print(text) }
+}
