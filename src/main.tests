@@ -3,7 +3,9 @@ import extra/tui
 import server/scenarios {
   CommandResult, HostProcess, becomes_true, check_all_or_nothing, read_file,
 }
-import server/scenarios { run_command, set_disk_fault, start_command, wait_for, write_file }
+import server/scenarios {
+  power_loss, run_command, set_disk_fault, start_command, wait_for, write_file,
+}
 import ./entries { Entries, Field }
 import ./examples { example_hop }
 import ./report
@@ -118,6 +120,7 @@ test "a refused line can't send escape codes to the terminal" with scenarios {
 test "help and quit" with scenarios {
   with_tool(() => {
     expect run_command("--help").stdout.contains("usage")
+    expect run_command("ridge.txt").exit_code == 2
     expect type_lines("help\n").stdout.contains("from 1 to 300 GHz")
     expect type_lines("quit\nnonsense\n").exit_code == 0
   })
@@ -260,6 +263,63 @@ test "with nowhere to keep a history, the worksheet warns once and still works" 
     expect run.exit_code == 0 and run.stderr.lines().size == 1
     expect run.stderr.starts_with("hop: entries aren't being kept for later sessions: ")
     expect read_file("a.txt") == report.render(example_hop)
+  })
+}
+
+test "if the history fails during a session, the worksheet warns once and goes on" with scenarios {
+  with_tool(() => {
+    app = start_command("")
+    app.type_text("power 1\n")
+    wait_for(1s, () => app.stdout().contains("1.00 dBm"))
+
+    set_disk_fault(:full)
+    app.type_text("power 2\npower 3\nquit\n")
+    expect app.wait_for_exit(1s) == 0
+    expect app.stdout().contains("3.00 dBm (was 2.00)")
+    expect app.stderr().lines().size == 1
+    expect app.stderr().starts_with("hop: entries aren't being kept for later sessions: ")
+
+    set_disk_fault(:ok)
+    expect type_lines("recall\n").stdout.contains(Entries { power: 1 }.render())
+  })
+}
+
+test "whatever fails, recall gives only values that were entered" with scenarios {
+  with_tool(() => {
+    _ = type_lines("power 20\nlength 10\nrain 32\n")
+    _ = simulate(() => type_lines("power 123.45\nlength 678.901\n"))
+    recalled = type_lines("recall\n").stdout
+
+    before = Entries { power: 20, length: 10, rain: 32 }
+    between = Entries { ..before, power: 123.45 }
+    after = Entries { ..between, length: 678.901 }
+    expect [before, between, after].any(entries => recalled.contains(entries.render()))
+  })
+}
+
+// This is apart from the simulation, which can also keep the warning from being printed.
+test "an entry outlasts a power cut, unless the worksheet warned that it wasn't kept"
+    with scenarios {
+  with_tool(() => {
+    _ = type_lines("power 20\n")
+    set_disk_fault(:error_after(each(0..12)), optional: true)
+    run = type_lines("power 123.45\n")
+    set_disk_fault(:ok)
+    power_loss()
+
+    expect run.exit_code == 0
+    if run.stderr == "" {
+      expect type_lines("recall\n").stdout.contains(Entries { power: 123.45 }.render())
+    } else {
+      expect run.stderr.starts_with("hop: entries aren't being kept for later sessions: ")
+    }
+  })
+}
+
+test "without XDG_STATE_HOME, the history is kept under the home folder" with scenarios {
+  scenarios.run(main, autostart: false, settings: ["HOME=home"], () => {
+    _ = type_lines("power 20\n")
+    expect read_file("home/.local/state/hop/history") == "power 20.00\n"
   })
 }
 

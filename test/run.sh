@@ -21,3 +21,8 @@ expect_line ridge.txt 'MISSES the 99.999 % target, by 90 s a year.'
 
 echo recall | "$PROGRAM" > out
 expect_line out 'MISSES the 99.999 % target, by 90 s a year.'
+
+# A folder can't be read as input.
+status=0
+"$PROGRAM" < state > out 2>&1 || status=$?
+test "$status" = 2
