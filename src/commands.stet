@@ -1,6 +1,6 @@
 // What a line that's typed at the worksheet means.
 import unicode
-import ./entries { Entries, Field }
+import ./entries { Entries, Field, is_trimmed }
 
 pub type Command =
   | nothing
@@ -21,6 +21,13 @@ pub fn parse(line: Str, asked: Field?) -> Command {
   // A line only sets the entry that it names, or the one that is being asked for.
   claim if succeeds and result is :enter(field, _) {
     if is_bare_number(line.trim()) { asked == field } else { begins_with(line, field.word) }
+  }
+
+  // An entry's name, a space and a value always set that entry to that value.
+  claim every field: Field {
+    if value_after(field.word, line) is some(typed) {
+      succeeds and result is :enter(named, value) and named == field and value.bytes == typed
+    }
   }
 
   // The commands that set several entries have to be named too.
@@ -58,6 +65,13 @@ pub fn parse(line: Str, asked: Field?) -> Command {
 spec fn begins_with(line: Str, word: Str) -> Bool {
   typed = line.trim()
   word.size <= typed.size and typed.bytes[..word.size].lower_ascii() == word.bytes
+}
+
+spec fn value_after(word: Str, line: Str) -> [u8]? {
+  if line.size <= word.size or line.bytes[..word.size] != word.bytes { return none }
+
+  value = line.bytes[word.size + 1..]
+  if line[word.size] == ' ' and is_trimmed(value) { value } else { none }
 }
 
 // Returns the line in a form that means the same whatever is being asked.

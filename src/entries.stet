@@ -82,6 +82,19 @@ pub spec fn Field.units_in(self, number: Str) -> Int? {
   if units is some(count) and lowest <= count <= highest { count } else { none }
 }
 
+// It isn't empty, and has no space or control character at either end.
+pub spec fn is_trimmed(text: [u8]) -> Bool {
+  text.size > 0 and text[0] > ' ' and text[text.size - 1] > ' '
+}
+
+pub spec fn Field.places(self) -> Int {
+  match @quantity {
+    :frequency | :length => 3
+    :availability => 5
+    :level | :gain | :loss | :rain_rate | :roughness => 2
+  }
+}
+
 pub spec fn Entries.differs_only_in(self, field: Field, before: Entries) -> Bool {
   every other: Field { other == field or @units(other) == before.units(other) }
 }
@@ -113,6 +126,13 @@ pub spec fn Entries.units(self, field: Field) -> Int? {
 
 // Returns an entry's value with all of its decimal places, or none if it is blank.
 pub fn Entries.number(self, field: Field) -> Text? {
+  // A value has just one spelling, with no space around it.
+  claim if result is some(number) {
+    @units(field) is some(units)
+      and number == fixed_point_text(units, field.places())
+      and is_trimmed(number)
+  }
+
   // What is shown, saved or kept for later reads back as the same value.
   claim match result {
     some(number) => @units(field) is some(units) and field.units_in(number) == units

@@ -70,3 +70,12 @@ fn entry_in(line: Str) -> (Field, Text)? {
 fn warn(reason: Str) {
   io.print_error("hop: entries aren't being kept for later sessions: {reason}")
 }
+
+// The line that is kept for an entry gives a later session the same value.
+pub proof fn kept_line_reads_back(entries: Entries, field: Field) {
+  claim if line_for(entries, field) is some(line) {
+    entry_in(line) is some((found, value))
+      and found == field
+      and field.units_in(value) == entries.units(field)
+  }
+}
