@@ -13,6 +13,30 @@ pub fn render(entries: Entries) -> Text {
 }
 
 fn figures(entries: Entries) -> List<List<Text>> {
+  // Each figure is shown as soon as it's known, under its own label.
+  claim if budget.path_loss(entries) is some(loss) { shows(result, "Path loss", "{loss}") }
+  claim if budget.received_level(entries) is some(level) {
+    shows(result, "Received level", "{level}")
+  }
+
+  claim if budget.fade_margin(entries) is some(margin) { shows(result, "Fade margin", "{margin}") }
+  claim if budget.rain_outage(entries) is some(down) {
+    shows(result, "Rain outage", down.with_commas())
+  }
+
+  claim if budget.multipath_outage(entries) is some(down) {
+    shows(result, "Multipath outage", down.with_commas())
+  }
+
+  claim if budget.combined_outage(entries) is some(down) {
+    shows(result, "Combined outage", down.with_commas())
+      and shows(result, "Availability", "{outage.availability(down)}")
+  }
+
+  claim if budget.combined_outage(entries) is not none and entries.target is some(target) {
+    shows(result, "Allowed outage", outage.allowance(target).with_commas())
+  }
+
   var rows = List<List<Text>>()
   if budget.path_loss(entries) is some(loss) { rows.push(["Path loss", "{loss}", "dB"]) }
   if budget.received_level(entries) is some(level) {
@@ -35,6 +59,10 @@ fn figures(entries: Entries) -> List<List<Text>> {
   rows
 }
 
+spec fn shows(rows: [List<Text>], label: Str, value: Str) -> Bool {
+  any row in rows { row.size >= 2 and row[0] == label and row[1] == value }
+}
+
 fn outage_row(label: Str, seconds: Seconds) -> List<Text> {
   var row: List<Text> = [label, seconds.with_commas(), "s a year"]
   if in_larger_unit(seconds) is some(time) { row.push("({time})") }
@@ -53,6 +81,12 @@ fn in_larger_unit(seconds: Seconds) -> Text? {
 }
 
 fn verdict_line(entries: Entries) -> Text? {
+  claim match budget.verdict(entries) {
+    some(:meets(_)) => result is some(line) and line.starts_with("MEETS ")
+    some(:misses(_)) => result is some(line) and line.starts_with("MISSES ")
+    none => result is none
+  }
+
   target = (try entries.target).text().without_trailing_zeros()
   match try budget.verdict(entries) {
     :meets(spare) => "MEETS the {target} % target, with {spare.with_commas()} s a year to spare."
