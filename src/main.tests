@@ -111,6 +111,21 @@ test "changing any one entry of a finished worksheet leaves the others alone" wi
   expect_the_model([all_answers(:example) + changes, [:recall]])
 }
 
+test "opening a report replaces every entry, for this session and the next" with scenarios {
+  others = Field.all.map(field => Step.set(field, :other))
+  expect_the_model([
+    all_answers(:example) + [:save(:ridge, true)] + others + [:open(:ridge), :help, :show],
+    [:recall],
+  ])
+}
+
+test "a file's name can't send escape codes to the terminal" with scenarios {
+  with_tool(() => {
+    expect type_lines(answers + "save \u{1b}c\nsave \u{1b}c\ny\n").stdout
+      .ends_with("Saved \u{fffd}c.\n\u{fffd}c exists. Overwrite it? [y/N]\nSaved \u{fffd}c.\n")
+  })
+}
+
 test "a refused line can't send escape codes to the terminal" with scenarios {
   with_tool(() => {
     expect type_lines("\u{1b}[31mred\n").stderr.starts_with("hop: \"\u{fffd}[31mred\" isn't")
@@ -122,7 +137,7 @@ test "help and quit" with scenarios {
     expect run_command("--help").stdout.contains("usage")
     expect run_command("ridge.txt").exit_code == 2
     expect type_lines("help\n").stdout.contains("from 1 to 300 GHz")
-    expect type_lines("quit\nnonsense\n").exit_code == 0
+    expect type_lines("{each("quit", "exit")}\nnonsense\n").exit_code == 0
   })
 }
 
@@ -153,6 +168,14 @@ test "a file is overwritten after a yes, and only then" with scenarios {
 
     expect type_lines(answers + "save a.txt\n" + each("y\n", " YES\n")).exit_code == 0
     expect read_file("a.txt") == report.render(example_hop)
+  })
+}
+
+test "a no to the overwrite question isn't also taken as a command" with scenarios {
+  with_tool(() => {
+    write_file("a.txt", "precious")
+    expect type_lines(answers + "save a.txt\n" + each("n\n", " No\n")).stderr
+      == "hop: nothing was saved, and a.txt is as it was\n"
   })
 }
 

@@ -21,6 +21,26 @@ test "a missed target says by how much" {
     .ends_with("MISSES the 100 % target, by 405 s a year.\n")
 }
 
+test "a hop that is beyond several limits gets every note" {
+  hop = Entries {
+    ..example_hop,
+    frequency: 23,
+    length: 12,
+    threshold: -50,
+    rain: 145,
+    roughness: 4,
+    target: 99.99901,
+  }
+
+  expect render(hop).ends_with("""
+    MISSES the 99.99901 % target, by 892,988 s a year.
+    Note: the path loss leaves out absorption by the air, which matters from 20 GHz.
+    Note: the rain outage is extrapolated, since its model stops at 1 % of a year.
+    Note: the multipath outage may be too low, since its model needs a 15 dB margin.
+
+    """)
+}
+
 test "an unfinished worksheet shows the figures that it can" {
   expect render(Entries {}) == ""
   expect render(Entries { ..example_hop, threshold: none })

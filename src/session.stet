@@ -92,6 +92,11 @@ fn Session.carry_out(edit self, command: Command) -> Outcome {
     command is :save(typed) and name == typed and saved == old @entries
   }
 
+  // Opening a report leaves nothing of the hop before it.
+  claim if succeeds and command is :open(typed) {
+    last report_files.open(name) returned opened and name == typed and @entries == opened
+  }
+
   match command {
     :nothing | :change(_) => {}
     :enter(field, value) => @enter(field, value)

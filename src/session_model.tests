@@ -1,6 +1,7 @@
 // A plain model of the worksheet, from README.md and NOTES.md. For each step it says what is typed,
-// and all that the program should print and save. It only borrows the layout of the tables and the
-// report, which have tests of their own.
+// and all that the program should print and save. It only borrows the text of the tables, the
+// report and the help, which have tests of their own.
+import ./commands
 import ./entries { Entries, Field }
 import ./examples { example_hop }
 import ./report
@@ -82,6 +83,7 @@ pub type Step =
   | blank
   | out_of_range(Field)
   | nonsense
+  | help
   | show
   | recall
   | save(File, is_yes: Bool)
@@ -152,6 +154,10 @@ fn Sitting.accepts(edit self, step: Step) -> Bool {
     :nonsense => {
       @type_line("powers 23")
       return false
+    }
+    :help => {
+      @type_line("help")
+      @print(commands.help())
     }
     :show => {
       @type_line("show")
