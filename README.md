@@ -37,18 +37,30 @@ Its last results are:
 Path loss is the free-space loss. Rain follows ITU-R P.838-3 and P.530-17, and multipath follows Barnett-Vigants. NOTES.md lists what those assume. Entries are kept for later sessions in `hop/history`, under `$XDG_STATE_HOME` or else `~/.local/state`.
 
 ## What is proved, and what is tested
-Proved, for all entries:
-- The received level is the transmit power plus the gains, minus the losses and the path loss, in exact hundredths of a decibel.
-- Changing the transmit power changes the fade margin by exactly as much.
+These are proved for all entries. Each says where its proof stops.
+
+**The budget**
+- The received level is the transmit power plus the gains, minus the losses and the path loss, in exact hundredths of a decibel. Changing the transmit power changes the fade margin by exactly as much.
 - The combined outage is at least the larger part, at most the sum of the parts, and at most a year. More of either part never lowers it.
-- A hop meets its target just when its combined outage leaves it up for that share of the year. A hop with no fade margin meets no target above 0 %.
-- Setting one entry changes no other, and a refused command changes none.
-- A file is overwritten only after the overwrite question has come back as yes, and a save succeeds only if a file was written.
+- A hop meets its target just when its combined outage leaves it up for that share of the year. The allowed outage is the most that meets the target, and the seconds to spare or missed by are counted from it. The availability is rounded down.
+- A hop with no fade margin is down all year from each cause, and meets no target above 0 %.
+- The path loss and the two outages themselves are only tested: against worked values, against a separate plain model of the same formulas, and that more power never adds outage. The model shares the formulas' assumptions, which NOTES.md lists.
 
-Only tested:
-- The formulas for path loss, rain and multipath, against worked values, and that more power never adds outage.
-- Reading what is typed, including that yes, and printing the figures.
-- That reports and the history give back the values that were entered, even if the file was cut short, and that a crash during a save leaves the old report or the new one.
-- The line editor.
+**The results**
+- Each figure is in the row that has its label, and the verdict's line says MEETS or MISSES as the verdict does.
+- Each note applies just where NOTES.md says that it does.
+- Laying out those rows, the rest of the wording, and printing them after each change are only tested.
 
-Checked at run time: each entry's range, and that each formula's answer is a number in its range.
+**A typed line**
+- A line that sets an entry changes no other, and that entry is the one whose name it begins with, or for a bare number, the one being asked for. `recall` changes no entry that has been made, `open` replaces them all with those that it read, and no other line changes any.
+- A line such as `power 23` is taken just when its number is in range and needs no rounding, and the entry then has exactly that value.
+- A refused line changes no entry, and adds nothing to the history file.
+- Choosing the next question, the line editor, taking the unit off a value, and reading the value from a line in any other form are only tested. Whole sessions are compared with a plain model.
+
+**Saving and recalling**
+- A file is overwritten only after a question that names it has been answered y or yes. At a terminal, that relies on the prompt library's answer.
+- A save succeeds only if the worksheet is finished and a file was written, and what it writes is the report of the present entries.
+- The number that is shown for an entry, and the line that the history keeps for it, read back as the same value.
+- These are only tested: that a valid save succeeds and goes to the file that was named, that a report opens with the values that were saved, that `recall` fills each blank with its newest value, that a report or a history that was cut short gives no wrong value, and that a crash or a failing disk leaves the old report or the new one.
+
+**Checked at run time:** that each formula's answer is a number in its range. The program stops if it isn't, and the proofs don't rule that out. Tests try the corners of the entries' ranges.
