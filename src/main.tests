@@ -351,6 +351,9 @@ const backspace = "\u{7f}"
 const control_c = "\u{3}"
 const control_d = "\u{4}"
 
+// The keys that paste these lines and then press Enter.
+fn paste(lines: Str) -> Text { "\u{1b}[200~{lines}\u{1b}[201~\r" }
+
 fn screen(app: HostProcess) -> Text {
   var pane = tui.Pane.new(80, 24, 0)
   _ = pane.push(app.terminal_output().bytes)
@@ -400,7 +403,7 @@ test "at a terminal, pasted answers are taken in turn, and overwriting needs a y
   with_tool(() => {
     write_file("a.txt", "precious")
     app = start_at_terminal()
-    press(app, "\u{1b}[200~{answers}\u{1b}[201~\r", "to spare.\n\nhop>")
+    press(app, paste(answers), "to spare.\n\nhop>")
     for refusal in ["\r", "n\r", control_c] {
       press(app, "save a.txt\r", "a.txt exists. Overwrite it? [y/N]")
       press(app, refusal, "a.txt is as it was\nhop>")
@@ -415,13 +418,23 @@ test "at a terminal, pasted answers are taken in turn, and overwriting needs a y
   })
 }
 
+test "a refused answer in a paste doesn't move the later ones into other entries" with scenarios {
+  with_tool(() => {
+    app = start_at_terminal()
+    press(app, paste(answers.replace("38.5", "38,5")), "Transmit antenna gain (dBi)>")
+    app.type_text(control_d)
+    expect app.wait_for_exit(1s) == 0
+    expect type_lines("recall\n").stdout.contains(Entries { power: 20 }.render())
+  })
+}
+
 test "at a terminal, a line that was meant for the worksheet isn't taken for a yes" with scenarios {
   with_tool(() => {
     write_file("a.txt", "precious")
     app = start_at_terminal()
 
     // This y was pasted before the question was asked.
-    press(app, "\u{1b}[200~{answers}save a.txt\ny\n\u{1b}[201~\r", "Overwrite it? [y/N]")
+    press(app, paste(answers + "save a.txt\ny\n"), "Overwrite it? [y/N]")
     press(app, "save yard.txt\r", "Type y or n.")
     press(app, control_c, "hop>")
     expect read_file("a.txt") == "precious"
