@@ -20,6 +20,8 @@ pub fn Dialog.new(take history: List<Text>) -> Dialog {
   Dialog { has_editor: Terminal.is_terminal(:input), history, input: io.stdin() }
 }
 
+pub spec fn Dialog.has_pasted_lines(self) -> Bool { @has_editor and not @waiting.is_empty() }
+
 pub fn Dialog.remember(edit self, line: Str) {
   if @has_editor and not line.is_blank() and @history.last() != line { @history.push(line) }
 }

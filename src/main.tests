@@ -428,6 +428,27 @@ test "a refused answer in a paste doesn't move the later ones into other entries
   })
 }
 
+test "whichever line of a paste is refused, and why, only those before it are taken"
+    with scenarios {
+  with_tool(() => {
+    taken = each(0..=12)
+    var lines = answers.lines().map(line => "{line}\n")
+    lines.insert(taken, each("1,5\n", "n/a\n", "open missing.txt\n", "recall\n"))
+
+    app = start_at_terminal()
+    app.type_text(paste(lines.join("") + "power 25\nsave a.txt\n") + control_d)
+    expect app.wait_for_exit(1s) == 0
+    expect read_file("a.txt") is none
+
+    var kept = ""
+    for field in Field.all[..taken] {
+      kept.add("{field.word} {example_hop.number(field) else panic("the example is finished")}\n")
+    }
+
+    expect (read_file(history_file) else "") == kept
+  })
+}
+
 test "at a terminal, a line that was meant for the worksheet isn't taken for a yes" with scenarios {
   with_tool(() => {
     write_file("a.txt", "precious")

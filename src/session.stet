@@ -59,6 +59,9 @@ fn Session.take_line(edit self, line: Str, asked: Field?) -> Outcome {
     @entries == old @entries and @editing == old @editing and History.record never called
   }
 
+  // The rest of a paste was written in the belief that this line would be taken, so none of it is.
+  claim if succeeds and result is :refused { not @dialog.has_pasted_lines() }
+
   claim if succeeds { @has_refused == (old @has_refused or result is :refused) }
 
   @dialog.remember(commands.spell_out(line, asked))
