@@ -20,8 +20,6 @@ pub fn Dialog.new(take history: List<Text>) -> Dialog {
   Dialog { has_editor: Terminal.is_terminal(:input), history, input: io.stdin() }
 }
 
-pub spec fn Dialog.has_pasted_lines(self) -> Bool { @has_editor and not @waiting.is_empty() }
-
 pub fn Dialog.remember(edit self, line: Str) {
   if @has_editor and not line.is_blank() and @history.last() != line { @history.push(line) }
 }
@@ -53,6 +51,19 @@ fn Dialog.edit_line(edit self, label: Str, draft: Str) -> Text? {
     :interrupted => ""
     :eof => none
   }
+}
+
+// Without the editor, a waiting line is the one that followed an overwrite question.
+pub spec fn Dialog.has_pasted_lines(self) -> Bool { @has_editor and not @waiting.is_empty() }
+
+// Drops the lines of a paste that haven't been used yet. Returns false if they were all blank.
+pub fn Dialog.drop_paste(edit self) -> Bool {
+  claim not @has_pasted_lines()
+
+  if not @has_editor { return false }
+  had_text = @waiting.any(line => not line.is_blank())
+  @waiting = Deque()
+  had_text
 }
 
 fn Dialog.ask_plainly(edit self, question: Str?) -> Text? {

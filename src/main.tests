@@ -422,6 +422,7 @@ test "a refused answer in a paste doesn't move the later ones into other entries
   with_tool(() => {
     app = start_at_terminal()
     press(app, paste(answers.replace("38.5", "38,5")), "Transmit antenna gain (dBi)>")
+    expect screen(app).contains("\"38,5\"\nhop: the rest of the paste was skipped\n")
     app.type_text(control_d)
     expect app.wait_for_exit(1s) == 0
     expect type_lines("recall\n").stdout.contains(Entries { power: 20 }.render())

@@ -67,6 +67,7 @@ fn Session.take_line(edit self, line: Str, asked: Field?) -> Outcome {
   @dialog.remember(commands.spell_out(line, asked))
   @carry_out(commands.parse(line, asked)) catch Refusal { message } {
     io.print_error("hop: {printf.replace_control_chars(message)}")
+    if @dialog.drop_paste() { io.print_error("hop: the rest of the paste was skipped") }
     @has_refused = true
     :refused
   }
