@@ -1,4 +1,5 @@
 // These tests run the real main on a simulated machine.
+import system
 import extra/tui
 import server/scenarios {
   CommandResult, HostProcess, becomes_true, check_all_or_nothing, read_file,
@@ -147,6 +148,25 @@ test "a saved report can be opened and edited in a later session" with scenarios
     expect read_file("Ridge Hop.txt") == report.render(example_hop)
     expect type_lines("open ./Ridge Hop.txt\nlength 12\nsave b.txt\n").exit_code == 0
     expect read_file("b.txt") == report.render(Entries { ..example_hop, length: 12 })
+  })
+}
+
+// A script in Latin-1 spells Höhe and Hühe with these bytes.
+test "a file's name that isn't UTF-8 still names just that file" with scenarios {
+  with_tool(() => {
+    first = concat(["H", [u8(0xf6)], "he"])
+    second = concat(["H", [u8(0xfc)], "he"])
+    script = concat([
+      concat([answers, "save ", first, "\n"]),
+      concat(["length 12\nsave ", second, "\n"]),
+      concat(["open ", first, "\nsave copy\n"]),
+    ])
+
+    expect start_command("", piped_input: script).wait_for_exit(1m) == 0
+    expect read_file(system.decode_file_name(first)) == report.render(example_hop)
+    expect read_file(system.decode_file_name(second))
+      == report.render(Entries { ..example_hop, length: 12 })
+    expect read_file("copy") == report.render(example_hop)
   })
 }
 
