@@ -3,6 +3,7 @@
 import io
 import printf
 import screen_io
+import system
 import terminal
 import unix { Terminal }
 import extra/prompt
@@ -68,7 +69,9 @@ pub fn Dialog.drop_paste(edit self) -> Bool {
 
 fn Dialog.ask_plainly(edit self, question: Str?) -> Text? {
   if question is some(text) { Console.print("{text}?") }
-  (try @input.read_line()).utf8_lossy()
+
+  // The line may name a file, so bytes that aren't UTF-8 have to survive.
+  system.decode_file_name(try @input.read_line())
 }
 
 spec fn is_yes(line: Str) -> Bool {
