@@ -495,3 +495,15 @@ test "a terminal that can't run the editor gets plain lines" with scenarios {
     expect app.stdout().contains("Transmit power: 20.00 dBm")
   })
 }
+
+// The editor holds the terminal in raw mode, where the lines that tee prints come out as stairs.
+test "at a terminal, output that is piped on gets plain lines, questions and all" with scenarios {
+  with_tool(() => {
+    app = start_command("", has_piped_output: true, has_terminal: true)
+    app.type_text("20\rquit\r")
+    expect app.wait_for_exit(1s) == 0
+    expect not app.terminal_output().has('\u{1b}')
+    expect app.stdout()
+      .ends_with("Transmit power (dBm)?\nTransmit power: 20.00 dBm\nTransmit antenna gain (dBi)?\n")
+  })
+}
