@@ -29,5 +29,6 @@ SPEC.md names no propagation model, so these are choices that a radio engineer s
 - Opening a report reads its entries and works the results out again. Those entries go into the history, so that `recall` goes on from them.
 - Quitting doesn't ask about unsaved entries, since `recall` brings them back. Sessions that run at once share the history, and the last value entered wins.
 - If the history can't be read or written, the worksheet warns once and works without it.
+- The line editor needs a terminal for both input and output. Otherwise, as in `hop | tee log`, the questions are plain lines of the output, and Ctrl-C ends the program.
 - Without the line editor, the line after an overwrite question answers it. A line that isn't yes or no keeps the file, and is then carried out as usual.
 - The exit code is 1 if input that isn't from a terminal had a line refused or a save declined, 2 for a wrong argument or input that can't be read, and otherwise 0.

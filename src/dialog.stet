@@ -18,7 +18,9 @@ pub type Dialog {
 }
 
 pub fn Dialog.new(take history: List<Text>) -> Dialog {
-  Dialog { has_editor: Terminal.is_terminal(:input), history, input: io.stdin() }
+  // The editor's raw mode would garble the results, if another program printed them, as tee does.
+  has_editor = Terminal.is_terminal(:input) and Terminal.is_terminal(:output)
+  Dialog { has_editor, history, input: io.stdin() }
 }
 
 pub fn Dialog.remember(edit self, line: Str) {
