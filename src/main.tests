@@ -151,6 +151,15 @@ test "a saved report can be opened and edited in a later session" with scenarios
   })
 }
 
+test "a report opens whatever has been added after its results" with scenarios {
+  with_tool(() => {
+    notes = concat(["Site notes\n".repeat(10_000), [u8(0xb0)]])
+    write_file("a.txt", concat([report.render(example_hop), notes]))
+    expect type_lines("open a.txt\nsave b.txt\n").exit_code == 0
+    expect read_file("b.txt") == report.render(example_hop)
+  })
+}
+
 // A script in Latin-1 spells Höhe and Hühe with these bytes.
 test "a file's name that isn't UTF-8 still names just that file" with scenarios {
   with_tool(() => {

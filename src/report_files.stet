@@ -57,8 +57,15 @@ fn save_if_new(path: Path, name: Str, text: Str) -> Bool {
 
 pub fn open(name: Str) -> Entries {
   path = path_of(name)
-  text = io.read_text(path) catch e { fail cannot("open", name, "{e.reason}") }
+  text = read_start(path) catch e { fail cannot("open", name, "{e.reason}") }
   report.parse(text) catch Refusal { message } { fail cannot("open", name, message) }
+}
+
+// A report's entries are in its first kilobyte, and a file that's named by mistake may be huge.
+fn read_start(path: Path) -> Text {
+  var start = List.filled(64 * 1024, u8(0))
+  size = io.open(path).read_at(0, edit start)
+  start[..size].utf8_lossy()
 }
 
 fn path_of(name: Str) -> Path {
