@@ -88,6 +88,12 @@ pub fn Dialog.confirm(edit self, question: Str) -> Bool {
       or last Dialog.ask_plainly returned answer and answer is some(line) and is_yes(line)
   }
 
+  // The answer is to this question.
+  claim before prompt.confirm(shown, _) { shown == question }
+  claim before Dialog.ask_plainly(_, _) {
+    Console.print("{printf.replace_control_chars(question)} [y/N]") called
+  }
+
   if @has_editor {
     return terminal.prompt(screen => with screen_io.ScreenIo = screen {
       prompt.confirm(question, false) catch screen_io.Interrupted {} { false }

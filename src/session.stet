@@ -96,6 +96,9 @@ fn Session.carry_out(edit self, command: Command) -> Outcome {
     command is :save(typed) and name == typed and saved == old @entries
   }
 
+  // A save that failed is never passed off as done.
+  claim if succeeds and command is :save(_) { report_files.save returned _ }
+
   // Opening a report leaves nothing of the hop before it.
   claim if succeeds and command is :open(typed) {
     last report_files.open(name) returned opened and name == typed and @entries == opened
