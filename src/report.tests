@@ -1,7 +1,7 @@
 import ./examples { example_hop }
 
-test "a report has every entry, and then the results" {
-  expect render(example_hop).starts_with("""
+test "a report has every entry, the results and the method" {
+  expect render(example_hop) == """
     HOP BUDGET WORKSHEET
 
     Entries
@@ -20,7 +20,12 @@ test "a report has every entry, and then the results" {
 
     Results
     {results.render(example_hop)}
-    """)
+    Method
+    Path loss is the free-space loss. Rain is by ITU-R P.838-3 and P.530-17, for
+    horizontal polarization. Multipath is by Barnett-Vigants, for a temperate
+    climate. Time that is lost to both at once counts once. A year is 365 days.
+
+    """
 }
 
 test "a report reads back as the entries that it was made from" (some_entries: Entries) {

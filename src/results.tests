@@ -110,6 +110,14 @@ test "the rain note starts where the printed outage leaves its model" {
   expect cautions(first_beyond) == [:rain_extrapolated(:least_outage)]
 }
 
+test "the rain note starts again above 1 % of a year" {
+  last_within = Entries { ..example_hop, threshold: -41.79 }
+  first_beyond = Entries { ..example_hop, threshold: -41.78 }
+  expect budget.rain_outage(last_within) == 313_705 and cautions(last_within) == [:thin_margin]
+  expect budget.rain_outage(first_beyond) == 316_246
+  expect cautions(first_beyond) == [:rain_extrapolated(:most_outage), :thin_margin]
+}
+
 fn printed(results: Str, label: Str) -> Db {
   row = results.lines().filter_map(line => line.strip_prefix(label)).first()
     else panic("{label} is printed")
