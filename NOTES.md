@@ -1,11 +1,16 @@
 # Notes
 
 ## Open questions
-SPEC.md names no propagation model, so these are choices that a radio engineer should confirm.
-- **Which rain model?** ITU-R P.838-3 and P.530-17, with the rain rate that is exceeded for 0.01 % of the year. Polarization isn't an entry, so it is horizontal, which rain fades more. The constants and the tests' reference values were written without the recommendations at hand, so compare them before a real route depends on them.
+SPEC.md names no propagation model, so the first five are choices that a radio engineer should confirm.
+- **Which rain model?** ITU-R P.838-3 and P.530-17, with the rain rate that is exceeded for 0.01 % of the year. Polarization isn't an entry, so it is horizontal, which rain fades more. The constants and the tests' reference values were written without the recommendations at hand, so compare them before a real route depends on them. Look at C0 in particular: it takes (log10(f/10))^0.8, and the other reading, log10((f/10)^0.8), gives README.md's hop 408 s of rain and not 379.
 - **Which multipath model, and what is the roughness factor?** Barnett-Vigants, whose terrain factor is 4 for water or very smooth ground, 1 for average ground and 0.25 for mountains. Its climate factor isn't an entry, so it is 0.25, for a temperate inland path.
-- **Does path loss include absorption by the air?** No, it is the free-space loss.
+- **Does path loss include absorption by the air?** No, it is the free-space loss, with a note from 20 GHz. So a 2 km hop at 60 GHz with a 25 dB margin is said to meet 99.99 %, though oxygen would take about 30 dB and it would never work. The alternative is an entry for the absorption, or ITU-R P.676.
+- **Should a path that is too short for its antennas get a note?** It gets none. Over 10 m at 18 GHz, README.md's antennas receive more power than was sent.
 - **How do the two outages overlap?** As independent events: the combined outage is their sum, less the time in which both would happen at once.
+
+These are about the worksheet itself.
+- **Should piped input stop at a refused line?** It goes on, since a person may be typing into the pipe, and the exit code is 1. So after a refused answer, a script's later answers each go into the entry before their own, and into the history. A blank line in place of an answer does the same, in a pipe or a paste, with no refusal. Lines that name their entries, as in `power 23`, can't be misplaced.
+- **Should `open` ask before it replaces unsaved entries?** It doesn't, and `recall` then goes on from the report, so the unsaved values can only be had one at a time, with Up. A script or a second session displaces them in the same way.
 
 ## Rules that must always hold
 1. The received level is the transmit power plus the gains, minus the losses and the path loss, to the hundredth of a decibel.
@@ -23,7 +28,8 @@ SPEC.md names no propagation model, so these are choices that a radio engineer s
 - A year is 365 days. Outages are rounded up to whole seconds, and the allowed outage and the availability are rounded down.
 - A hop whose fade margin is zero or less counts as down all year, from each cause.
 - Below 0.001 % of the year, where P.530's rain curve ends, the rain outage follows the curve's tangent. That errs toward more outage.
-- A note follows the results from 20 GHz, where the air's absorption matters, when the margin is under 15 dB, and when the rain outage is beyond its model: over 100 GHz, over 60 km, or outside 0.001 % to 1 % of the year. A rain rate of 0 gets no note about rain, and a hop with no margin gets a note that says so in place of those about its outages.
+- A note follows the results from 20 GHz, where the air's absorption matters, when the margin is under 15 dB, and when the rain outage is beyond its model: over 100 GHz, over 60 km, or outside 0.001 % to 1 % of the year. Each waits for the figure that it is about, and only one of the rain model's limits is named. A rain rate of 0 gets no note about rain, and a hop with no margin gets a note that says so in place of those about its outages.
+- A file's name is the rest of the line, with any spaces or quotes in it. A symbolic link is never saved over, and is only opened if it stays inside the working folder.
 - When an entry is being edited, Ctrl-C or a blank line leaves it as it was.
 - At a terminal, the lines of a paste are carried out in turn. If one is refused, the rest are skipped, and the worksheet says so.
 - Opening a report reads its entries, which have to be in its first 64 KB, and works the results out again. Those entries go into the history, so that `recall` goes on from them.
@@ -31,4 +37,4 @@ SPEC.md names no propagation model, so these are choices that a radio engineer s
 - If the history can't be read or written, the worksheet warns once and works without it.
 - The line editor needs a terminal for both input and output. Otherwise, as in `hop | tee log`, the questions are plain lines of the output, and Ctrl-C ends the program.
 - Without the line editor, the line after an overwrite question answers it. A line that isn't yes or no keeps the file, and is then carried out as usual.
-- The exit code is 1 if input that isn't from a terminal had a line refused or a save declined, 2 for a wrong argument or input that can't be read, and otherwise 0.
+- The exit code is 1 if input that isn't from a terminal had a line refused or a save declined, 2 for a wrong argument or input that can't be read, 101 for output that can't be written, 141 for an output pipe that was closed, and otherwise 0.

@@ -54,13 +54,13 @@ These are proved for all entries. Each says where its proof stops.
 **A typed line**
 - A line that sets an entry changes no other, and that entry is the one whose name it begins with, or for a bare number, the one being asked for. `recall` changes no entry that has been made, `open` replaces them all with those that it read, and no other line changes any.
 - A line such as `power 23` is taken just when its number is in range and needs no rounding, and the entry then has exactly that value.
-- A refused line changes no entry, and adds nothing to the history file.
-- Choosing the next question, the line editor, taking the unit off a value, and reading the value from a line in any other form are only tested. Whole sessions are compared with a plain model.
+- A refused line changes no entry, and adds nothing to the history file. If it was part of a paste, the rest of that paste is dropped.
+- Choosing the next question, the line editor, telling a paste from typing, taking the unit off a value, and reading the value from a line in any other form are only tested. Whole sessions are compared with a plain model.
 
 **Saving and recalling**
 - A file is overwritten only after a question that names it has been answered y or yes. At a terminal, that relies on the prompt library's answer.
 - A save succeeds only if the worksheet is finished and a file was written, and what it writes is the report of the present entries.
 - The number that is shown for an entry, and the line that the history keeps for it, read back as the same value.
-- These are only tested: that a valid save succeeds and goes to the file that was named, that a report opens with the values that were saved, that `recall` fills each blank with its newest value, that a report or a history that was cut short gives no wrong value, and that a crash or a failing disk leaves the old report or the new one.
+- These are only tested: that a valid save succeeds and goes to the file that was named, that a report opens with the values that were saved, that each entry is written to the history, that `recall` fills each blank with its newest value, that a report or a history that was cut short gives no wrong value, and that a crash or a failing disk leaves the old report or the new one.
 
 **Checked at run time:** that each formula's answer is a number in its range. The program stops if it isn't, and the proofs don't rule that out. Tests try the corners of the entries' ranges.
