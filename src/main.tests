@@ -35,6 +35,29 @@ test "the worksheet asks for each entry, and then has the results" with scenario
   })
 }
 
+test "a hop whose margin the air takes misses its target" with scenarios {
+  with_tool(() => {
+    run = type_lines("10 38 38 0 0 0 60 2 -70 5 1 99.99".replace(" ", "\n"))
+    expect not run.stdout.contains("MEETS")
+    expect run.stdout.ends_with("""
+      Free-space loss       134.03  dB
+      Air absorption         30.17  dB
+      Path loss             164.20  dB
+      Received level        -78.20  dBm
+      Fade margin            -8.20  dB
+      Rain outage       31,536,000  s a year  (365.0 days)
+      Multipath outage  31,536,000  s a year  (365.0 days)
+      Combined outage   31,536,000  s a year  (365.0 days)
+      Allowed outage         3,153  s a year  (52.5 minutes)
+      Availability         0.00000  %
+      MISSES the 99.99 % target, by 31,532,847 s a year.
+      Note: the hop has no fade margin, so it counts as down all year.
+
+
+      """)
+  })
+}
+
 test "changing an earlier entry reprints the results" with scenarios {
   with_tool(() => {
     run = type_lines(answers + each("power 23.25\n", "power\n23.25\n"))
