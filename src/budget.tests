@@ -128,7 +128,7 @@ fn expect_the_model(
 
   // The loss is rounded to the nearest hundredth, from a constant that has four decimal places.
   loss = path_loss(hop) else panic("the path is entered")
-  expect F64(loss).is_near(radio_model.path_loss(gigahertz, kilometers), 0.00502)
+  expect F64(loss).is_near(radio_model.free_space_loss(gigahertz, kilometers), 0.00502)
 
   path = RainPath { gigahertz, kilometers, rain_rate: F64(rain) }
   expect is_rounded_up(rain_outage(hop), path.outage_percent(F64(margin)))

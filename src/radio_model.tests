@@ -3,9 +3,27 @@
 // that module solves it.
 import math { pi }
 
-pub fn path_loss(gigahertz: F64, kilometers: F64) -> F64 {
+pub fn free_space_loss(gigahertz: F64, kilometers: F64) -> F64 {
   wavelength = 299_792_458.0 / (gigahertz * 1e9)
   20 * (4 * pi * kilometers * 1000 / wavelength).log10()
+}
+
+pub fn air_absorption(f: F64, kilometers: F64) -> F64 {
+  var oxygen = 14.9
+  if f <= 57 {
+    oxygen = (0.00719 + 6.09 / (f * f + 0.227) + 4.81 / ((f - 57) * (f - 57) + 1.5)) * f * f / 1000
+  }
+
+  if f >= 63 {
+    lines = 0.265 / ((f - 63) * (f - 63) + 1.59) + 0.028 / ((f - 118) * (f - 118) + 1.47)
+    oxygen = (0.000000379 * f + lines) * (f + 198) * (f + 198) / 1000
+  }
+
+  water = 0.06575
+    + 3.6 / ((f - 22.2) * (f - 22.2) + 8.5)
+    + 10.6 / ((f - 183.3) * (f - 183.3) + 9)
+    + 8.9 / ((f - 325.4) * (f - 325.4) + 26.3)
+  kilometers * (oxygen + water * f * f * 0.00075)
 }
 
 pub fn multipath_percent(gigahertz: F64, kilometers: F64, roughness: F64, margin: F64) -> F64 {

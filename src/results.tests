@@ -1,4 +1,5 @@
 import ./examples { example_hop }
+import ./radio_model
 import ./units { Db, Dbm, Gain, Gigahertz, Kilometers, Loss, RainRate, Roughness }
 
 test "a finished worksheet's results" {
@@ -148,4 +149,38 @@ test "the printed figures keep the worksheet's rules" (
   combined = printed(text, "Combined outage")
   expect max(by_rain, by_multipath) <= combined <= min(by_rain + by_multipath, 31_536_000)
   expect text.contains("MEETS") == (combined <= printed(text, "Allowed outage"))
+}
+
+test "the printed path loss is what free space and the air take, for any path" (
+  frequency: Gigahertz,
+  length: Kilometers,
+) {
+  text = render(Entries { frequency, length })
+  (spreading, air) = (printed(text, "Free-space loss"), printed(text, "Air absorption"))
+  expect printed(text, "Path loss") == spreading + air
+
+  // Each is rounded to the nearest hundredth. The free-space constant has four decimal places.
+  expect F64(spreading).is_near(radio_model.free_space_loss(F64(frequency), F64(length)), 0.00502)
+  expect F64(air).is_near(radio_model.air_absorption(F64(frequency), F64(length)), 0.005000001)
+}
+
+test "a hop never meets its target if too little of its signal gets through the air" (
+  power: Dbm,
+  frequency: Gigahertz,
+  length: Kilometers,
+) {
+  arriving = F64(power)
+    + 38.5
+    + 42
+    - 0.5
+    - 0.75
+    - 1.5
+    - radio_model.free_space_loss(F64(frequency), F64(length))
+    - radio_model.air_absorption(F64(frequency), F64(length))
+
+  // Rounding the two losses can add a hundredth of a decibel.
+  if arriving < -75.0101 {
+    hop = Entries { ..example_hop, power, frequency, length, rain: 0, target: 1 }
+    expect render(hop).contains("\nMISSES ")
+  }
 }
