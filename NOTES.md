@@ -1,19 +1,13 @@
 # Notes
 
 ## Open questions
-SPEC.md names no propagation model, so the first five are choices that a radio engineer should confirm.
-- **Which rain model?** ITU-R P.838-3 and P.530-17, with the rain rate that is exceeded for 0.01 % of the year. Polarization isn't an entry, so it is horizontal, which rain fades more. The constants and the tests' reference values were written without the recommendations at hand, so compare them before a real route depends on them. Look at C0 in particular: it takes (log10(f/10))^0.8, and the other reading, log10((f/10)^0.8), gives README.md's hop 408 s of rain and not 379.
-- **Which multipath model, and what is the roughness factor?** Barnett-Vigants, whose terrain factor is 4 for water or very smooth ground, 1 for average ground and 0.25 for mountains. Its climate factor isn't an entry, so it is 0.25, for a temperate inland path.
-- **Does path loss include absorption by the air?** No, it is the free-space loss, with a note from 20 GHz. So a 2 km hop at 60 GHz with a 25 dB margin is said to meet 99.99 %, though oxygen would take about 30 dB and it would never work. The alternative is an entry for the absorption, or ITU-R P.676.
+- **Are the constants right?** Those for rain, multipath and the air's absorption, and the tests' reference values, haven't been compared with the recommendations. Compare them before a real route depends on them.
 - **Should a path that is too short for its antennas get a note?** It gets none. Over 10 m at 18 GHz, README.md's antennas receive more power than was sent.
-- **How do the two outages overlap?** As independent events: the combined outage is their sum, less the time in which both would happen at once.
-
-These are about the worksheet itself.
 - **Should piped input stop at a refused line?** It goes on, since a person may be typing into the pipe, and the exit code is 1. So after a refused answer, a script's later answers each go into the entry before their own, and into the history. A blank line in place of an answer does the same, in a pipe or a paste, with no refusal. Lines that name their entries, as in `power 23`, can't be misplaced.
 - **Should `open` ask before it replaces unsaved entries?** It doesn't, and `recall` then goes on from the report, so the unsaved values can only be had one at a time, with Up. A script or a second session displaces them in the same way.
 
 ## Rules that must always hold
-1. The received level is the transmit power plus the gains, minus the losses and the path loss, to the hundredth of a decibel.
+1. The path loss is exactly the sum of the two rows above it. The received level is the transmit power plus the gains, minus the losses and all of that path loss, to the hundredth of a decibel.
 2. Raising the transmit power by some amount raises the fade margin by exactly that amount.
 3. No second of outage is counted twice or lost: the combined outage is never less than the larger part, never more than the sum of the parts, and never more than a year.
 4. A hop is never said to meet a target that its outage misses.
@@ -24,11 +18,19 @@ These are about the worksheet itself.
 ## Other rules
 - No entry has a default, and an unfinished worksheet can't be saved.
 - A value with too many decimal places, outside the range that `help` gives, or in another unit is refused, and never rounded or converted.
-- The path loss is rounded to the nearest hundredth of a decibel, and nothing else in the budget of decibels is rounded.
+- The free-space loss and the air absorption are each rounded to the nearest hundredth of a decibel, and nothing else in the budget of decibels is rounded.
+- The air absorption is the length in km times the sum of oxygen and water, where f is in GHz:
+  - Oxygen, up to and including 57: `(0.00719 + 6.09/(f²+0.227) + 4.81/((f-57)²+1.5)) × f²/1000`
+  - Oxygen, above 57 and below 63: `14.9`
+  - Oxygen, from 63: `(0.000000379×f + 0.265/((f-63)²+1.59) + 0.028/((f-118)²+1.47)) × (f+198)²/1000`
+  - Water: `(0.06575 + 3.6/((f-22.2)²+8.5) + 10.6/((f-183.3)²+9) + 8.9/((f-325.4)²+26.3)) × f² × 0.00075`
+- The rain rate is the one that is exceeded for 0.01 % of the year. Polarization is horizontal, which rain fades more, and P.530's C0 takes (log10(f/10))^0.8.
+- The roughness is Barnett-Vigants' terrain factor: 4 for water or very smooth ground, 1 for average ground and 0.25 for mountains. Its climate factor is 0.25, for a temperate inland path.
+- Rain and multipath are independent: the combined outage is their sum, less the time in which both would happen at once.
 - A year is 365 days. Outages are rounded up to whole seconds, and the allowed outage and the availability are rounded down.
 - A hop whose fade margin is zero or less counts as down all year, from each cause.
 - Below 0.001 % of the year, where P.530's rain curve ends, the rain outage follows the curve's tangent. That errs toward more outage.
-- A note follows the results from 20 GHz, where the air's absorption matters, when the margin is under 15 dB, and when the rain outage is beyond its model: over 100 GHz, over 60 km, or outside 0.001 % to 1 % of the year. Each waits for the figure that it is about, and only one of the rain model's limits is named. A rain rate of 0 gets no note about rain, and a hop with no margin gets a note that says so in place of those about its outages.
+- A note follows the results when the margin is under 15 dB, and when the rain outage is beyond its model: over 100 GHz, over 60 km, or outside 0.001 % to 1 % of the year. Each waits for the figure that it is about, and only one of the rain model's limits is named. A rain rate of 0 gets no note about rain, and a hop with no margin gets a note that says so in place of those about its outages.
 - A file's name is the rest of the line, with any spaces or quotes in it. A symbolic link is never saved over, and is only opened if it stays inside the working folder.
 - When an entry is being edited, Ctrl-C or a blank line leaves it as it was.
 - At a terminal, the lines of a paste are carried out in turn. If one is refused, the rest are skipped, and the worksheet says so.

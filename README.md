@@ -24,27 +24,29 @@ It also reads from a pipe. This is a 10 km hop at 18 GHz:
 
 Its last results are:
 
-    Path loss           137.55  dB
-    Received level      -39.80  dBm
-    Fade margin          35.20  dB
-    Rain outage            379  s a year  (6.3 minutes)
-    Multipath outage        26  s a year
-    Combined outage        405  s a year  (6.8 minutes)
+    Free-space loss     137.55  dB
+    Air absorption        0.59  dB
+    Path loss           138.14  dB
+    Received level      -40.39  dBm
+    Fade margin          34.61  dB
+    Rain outage            408  s a year  (6.8 minutes)
+    Multipath outage        30  s a year
+    Combined outage        438  s a year  (7.3 minutes)
     Allowed outage       1,576  s a year  (26.3 minutes)
-    Availability      99.99871  %
-    MEETS the 99.995 % target, with 1,171 s a year to spare.
+    Availability      99.99861  %
+    MEETS the 99.995 % target, with 1,138 s a year to spare.
 
-Path loss is the free-space loss. Rain follows ITU-R P.838-3 and P.530-17, and multipath follows Barnett-Vigants. NOTES.md lists what those assume. Entries are kept for later sessions in `hop/history`, under `$XDG_STATE_HOME` or else `~/.local/state`.
+Path loss is the free-space loss plus the air absorption. The absorption is an approximation for sea level, 15 °C and 7.5 g/m³ of water vapor. Rain follows ITU-R P.838-3 and P.530-17, and multipath follows Barnett-Vigants. NOTES.md lists what those assume. Entries are kept for later sessions in `hop/history`, under `$XDG_STATE_HOME` or else `~/.local/state`.
 
 ## What is proved, and what is tested
 These are proved for all entries. Each says where its proof stops.
 
 **The budget**
-- The received level is the transmit power plus the gains, minus the losses and the path loss, in exact hundredths of a decibel. Changing the transmit power changes the fade margin by exactly as much.
+- The path loss is exactly the free-space loss plus the air absorption. The received level is the transmit power plus the gains, minus the losses and that whole path loss, in exact hundredths of a decibel. Changing the transmit power changes the fade margin by exactly as much.
 - The combined outage is at least the larger part, at most the sum of the parts, and at most a year. More of either part never lowers it.
 - A hop meets its target just when its combined outage leaves it up for that share of the year. The allowed outage is the most that meets the target, and the seconds to spare or missed by are counted from it. The availability is rounded down.
 - A hop with no fade margin is down all year from each cause, and meets no target above 0 %.
-- The path loss and the two outages themselves are only tested: against worked values, against a separate plain model of the same formulas, and that more power never adds outage. The model shares the formulas' assumptions, which NOTES.md lists.
+- The free-space loss, the air absorption and the two outages themselves are only tested: against worked values, against a separate plain model of the same formulas, and that more power never adds outage. The model shares the formulas' assumptions, which NOTES.md lists.
 
 **The results**
 - Each figure is in the row that has its label, and the verdict's line says MEETS or MISSES as the verdict does.

@@ -4,16 +4,37 @@ import ./outage { Seconds, Verdict }
 import ./propagation
 import ./units { Db, Dbm }
 
-// The entries' ranges keep the free-space loss between 32 and 202 dB.
-pub type PathLoss = Db where 0 <= it <= 250
+// The entries' ranges keep the free-space loss between 32 and 202 dB, and the air takes under 32 dB
+// from each kilometer.
+pub type FreeSpaceLoss = Db where 0 <= it <= 250
+pub type AirAbsorption = Db where 0 <= it <= 32_000
 
-// This is the only decibel figure that is rounded, so the rest add up exactly as they are printed.
-pub fn path_loss(entries: Entries) -> PathLoss? {
+pub fn free_space_loss(entries: Entries) -> FreeSpaceLoss? {
   claim (result is none) == (entries.frequency is none or entries.length is none)
 
   loss = propagation.free_space_loss(F64(try entries.frequency), F64(try entries.length))
-  rounded = Db.from_float(loss, :half_up) else panic("the path loss is finite")
-  PathLoss.of(rounded) else panic("the entries' ranges bound the path loss")
+  FreeSpaceLoss.of(rounded(loss)) else panic("the entries' ranges bound the free-space loss")
+}
+
+pub fn air_absorption(entries: Entries) -> AirAbsorption? {
+  claim (result is none) == (entries.frequency is none or entries.length is none)
+
+  loss = propagation.air_absorption(F64(try entries.frequency), F64(try entries.length))
+  AirAbsorption.of(rounded(loss)) else panic("the entries' ranges bound the air absorption")
+}
+
+// Only those two decibel figures are rounded, so the rest add up exactly as they are printed.
+fn rounded(loss: F64) -> Db {
+  Db.from_float(loss, :half_up) else panic("the loss is finite")
+}
+
+pub fn path_loss(entries: Entries) -> Db? {
+  claim match (free_space_loss(entries), air_absorption(entries)) {
+    (some(free_space), some(air)) => result == free_space + air
+    else => result is none
+  }
+
+  (try free_space_loss(entries)) + (try air_absorption(entries))
 }
 
 pub fn received_level(entries: Entries) -> Db? {

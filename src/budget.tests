@@ -1,39 +1,72 @@
 import ./examples { example_hop }
 import ./radio_model { RainPath }
-import ./units { Gigahertz, Kilometers, RainRate, Roughness }
+import ./units { Gain, Gigahertz, Kilometers, RainRate, Roughness, Thousandths }
 
 test "a hop's budget, worked by hand" {
-  expect path_loss(example_hop) == 137.55
-  expect received_level(example_hop) == -39.80
-  expect fade_margin(example_hop) == 35.20
+  expect free_space_loss(example_hop) == 137.55
+  expect air_absorption(example_hop) == 0.59
+  expect path_loss(example_hop) == 138.14
+  expect received_level(example_hop) == -40.39
+  expect fade_margin(example_hop) == 34.61
 }
 
-test "the path loss is rounded to the nearest hundredth, over the whole range of paths" {
-  expect path_loss(Entries { frequency: 1, length: 0.001 }) == 32.45
-  expect path_loss(Entries { frequency: 300, length: 1000 }) == 201.99
+test "the free-space loss is rounded to the nearest hundredth, over the whole range of paths" {
+  expect free_space_loss(Entries { frequency: 1, length: 0.001 }) == 32.45
+  expect free_space_loss(Entries { frequency: 300, length: 1000 }) == 201.99
+}
+
+test "what the air takes from a kilometer, on both sides of each of oxygen's bands" {
+  cases: List<(Gigahertz, Db)> = [
+    (1, 0.01),
+    (23, 0.19),
+    (57, 10.62),
+    (57.001, 15.07),
+    (62.999, 15.10),
+    (63, 11.56),
+    (80, 0.40),
+    (300, 5.42),
+  ]
+  for (frequency, loss) in cases {
+    expect air_absorption(Entries { frequency, length: 1 }) == loss
+  }
+}
+
+test "the longest path, at water's strongest resonance" {
+  hop = Entries { ..example_hop, frequency: 183.3, length: 1000 }
+  expect air_absorption(hop) == 31_364.17
+  expect path_loss(hop) == 31_561.88
+  expect fade_margin(hop) == -31_389.13
+}
+
+test "the longest path's absorption is the model's, at every frequency that can be entered" {
+  for megahertz in 1000..=300_000 {
+    frequency = Gigahertz(Thousandths.units(megahertz))
+    loss = air_absorption(Entries { frequency, length: 1000 }) else panic("the path is entered")
+    expect F64(loss).is_near(radio_model.air_absorption(F64(frequency), 1000), 0.005000001)
+  }
 }
 
 test "a figure waits only for the entries that it needs" {
-  expect received_level(Entries { ..example_hop, threshold: none }) == -39.80
+  expect received_level(Entries { ..example_hop, threshold: none }) == -40.39
   expect fade_margin(Entries { ..example_hop, threshold: none }) is none
   expect received_level(Entries { ..example_hop, branching: none }) is none
 }
 
 test "a hop's outages, set against its target" {
-  expect rain_outage(example_hop) == 379
-  expect multipath_outage(example_hop) == 26
-  expect combined_outage(example_hop) == 405
-  expect verdict(example_hop) == :meets(1171)
-  expect verdict(Entries { ..example_hop, target: 99.999 }) == :misses(90)
+  expect rain_outage(example_hop) == 408
+  expect multipath_outage(example_hop) == 30
+  expect combined_outage(example_hop) == 438
+  expect verdict(example_hop) == :meets(1138)
+  expect verdict(Entries { ..example_hop, target: 99.999 }) == :misses(123)
 }
 
 test "a climate with no rain has only multipath outage" {
   expect rain_outage(Entries { ..example_hop, rain: 0 }) == 0
-  expect combined_outage(Entries { ..example_hop, rain: 0 }) == 26
+  expect combined_outage(Entries { ..example_hop, rain: 0 }) == 30
 }
 
 test "a hop with no margin is down all year" {
-  expect combined_outage(Entries { ..example_hop, rain: 0, threshold: -39.80 }) == outage.year
+  expect combined_outage(Entries { ..example_hop, rain: 0, threshold: -40.39 }) == outage.year
   expect combined_outage(Entries { ..example_hop, threshold: 0 }) == outage.year
 }
 
@@ -41,19 +74,19 @@ test "every corner of the entries' ranges has a verdict" {
   corner = Entries {
     ..example_hop,
     frequency: each(1, 9.999, 10, 300),
-    length: each(0.001, 60, 1000),
+    length: each(0.001, 60, 100, 1000),
     rain: each(0, 0.01, 1000),
     roughness: each(0.01, 100),
-    power: 200,
-    threshold: 0,
   }
 
-  level = received_level(corner) else panic("the worksheet is finished")
-  thinnest = Entries { ..corner, power: 0, threshold: Dbm(level - 200.01) }
-  widest = Entries { ..corner, tx_gain: 200, rx_gain: 200, threshold: -200 }
-  expect fade_margin(thinnest) == 0.01
-  expect verdict(thinnest) is not none
+  widest = Entries { ..corner, power: 200, tx_gain: 200, rx_gain: 200, threshold: -200 }
   expect verdict(widest) is not none
+  if with_margin(corner, 0.01) is some(thinnest) {
+    expect fade_margin(thinnest) == 0.01
+    expect verdict(thinnest) is not none
+  } else {
+    expect combined_outage(widest) == outage.year
+  }
 }
 
 test "more power never adds outage" (
@@ -62,9 +95,11 @@ test "more power never adds outage" (
   rain: RainRate,
   roughness: Roughness,
 ) {
+  // Only the larger gain gives a margin on many of the generated paths.
+  tx_gain: Gain = each(38.5, 200)
   var worst_rain = outage.year, worst_multipath = outage.year
   for power in -100..=200 by 3 {
-    hop = Entries { ..example_hop, frequency, length, rain, roughness, power: Dbm(power) }
+    hop = Entries { ..example_hop, frequency, length, rain, roughness, tx_gain, power: Dbm(power) }
     by_rain = rain_outage(hop) else panic("the worksheet is finished")
     by_multipath = multipath_outage(hop) else panic("the worksheet is finished")
     expect by_rain <= worst_rain and by_multipath <= worst_multipath
@@ -84,10 +119,20 @@ fn path_of(
   Entries { ..example_hop, frequency, length, rain, roughness }
 }
 
-// Returns the hop with its power and threshold set so that it has this fade margin.
-fn with_margin(hop: Entries, margin: Margin) -> Entries {
-  loss = path_loss(hop) else panic("the path is entered")
-  Entries { ..hop, power: Dbm(loss - 100), threshold: Dbm(-22.25 - margin) }
+// Returns the hop with its power, gains and threshold set so that it has this fade margin. Returns
+// none if the air takes more than they can make up.
+fn with_margin(hop: Entries, margin: Margin) -> Entries? {
+  needed = (path_loss(hop) else panic("the path is entered")) + 2.75 + margin
+  power = Dbm(min(needed, 200))
+  tx_gain = Gain(min(needed - power, 200))
+  rx_gain = Gain(min(needed - power - tx_gain, 200))
+  Entries {
+    ..hop,
+    power,
+    tx_gain,
+    rx_gain,
+    threshold: try Dbm.of(power + tx_gain + rx_gain - needed),
+  }
 }
 
 // These were worked out by a separate program. The first four are under 315 s a year of rain, which
@@ -102,7 +147,7 @@ test "the outages of some typical hops, over several kinds of ground" {
     (path_of(38, 2, 42, 1), Margin(30), 1179, 2),
     (path_of(80, 1, 100, 4), Margin(45), 2063, 1),
   )
-  hop = with_margin(path, margin)
+  hop = with_margin(path, margin) else panic("a typical hop can have that margin")
   expect fade_margin(hop) == margin
   expect rain_outage(hop) == by_rain
   expect multipath_outage(hop) == by_multipath
@@ -123,17 +168,26 @@ fn expect_the_model(
   roughness: Roughness,
   margin: Margin,
 ) {
-  hop = with_margin(path_of(frequency, length, rain, roughness), margin)
+  entered = path_of(frequency, length, rain, roughness)
   (gigahertz, kilometers) = (F64(frequency), F64(length))
 
   // The loss is rounded to the nearest hundredth, from a constant that has four decimal places.
-  loss = path_loss(hop) else panic("the path is entered")
+  loss = free_space_loss(entered) else panic("the path is entered")
   expect F64(loss).is_near(radio_model.free_space_loss(gigahertz, kilometers), 0.00502)
 
+  // Where the air rules that margin out, the formulas are still compared, by calling them directly.
+  (by_rain, by_multipath) = if with_margin(entered, margin) is some(hop) {
+    (rain_outage(hop), multipath_outage(hop))
+  } else {
+    wet = propagation.rain_fraction(gigahertz, kilometers, F64(rain), F64(margin))
+    faded = propagation.multipath_fraction(gigahertz, kilometers, F64(roughness), F64(margin))
+    (some(outage.from_fraction_of_year(wet)), some(outage.from_fraction_of_year(faded)))
+  }
+
   path = RainPath { gigahertz, kilometers, rain_rate: F64(rain) }
-  expect is_rounded_up(rain_outage(hop), path.outage_percent(F64(margin)))
+  expect is_rounded_up(by_rain, path.outage_percent(F64(margin)))
   expect is_rounded_up(
-    multipath_outage(hop),
+    by_multipath,
     radio_model.multipath_percent(gigahertz, kilometers, F64(roughness), F64(margin)),
   )
 }

@@ -63,7 +63,7 @@ test "changing an earlier entry reprints the results" with scenarios {
     run = type_lines(answers + each("power 23.25\n", "power\n23.25\n"))
     expected = results.render(Entries { ..example_hop, power: 23.25 })
     expect run.stdout.ends_with("Transmit power: 23.25 dBm (was 20.00)\n{expected}\n")
-    expect run.stdout.contains("Fade margin          38.45  dB")
+    expect run.stdout.contains("Fade margin          37.86  dB")
   })
 }
 

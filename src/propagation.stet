@@ -5,6 +5,36 @@ pub fn free_space_loss(gigahertz: F64, kilometers: F64) -> F64 {
   92.4478 + 20 * (gigahertz * kilometers).log10()
 }
 
+// What oxygen and water vapor absorb, in dB. This is an approximation for sea level, 15 °C and
+// 7.5 g/m³ of water vapor.
+pub fn air_absorption(gigahertz: F64, kilometers: F64) -> F64 {
+  kilometers * (oxygen_per_kilometer(gigahertz) + water_per_kilometer(gigahertz))
+}
+
+fn oxygen_per_kilometer(gigahertz: F64) -> F64 {
+  if gigahertz <= 57 {
+    peaks = peak(gigahertz, 6.09, 0, 0.227) + peak(gigahertz, 4.81, 57, 1.5)
+    (0.00719 + peaks) * gigahertz.powi(2) / 1000
+  } else if gigahertz < 63 {
+    14.9
+  } else {
+    peaks = peak(gigahertz, 0.265, 63, 1.59) + peak(gigahertz, 0.028, 118, 1.47)
+    (3.79e-7 * gigahertz + peaks) * (gigahertz + 198).powi(2) / 1000
+  }
+}
+
+fn water_per_kilometer(gigahertz: F64) -> F64 {
+  peaks = peak(gigahertz, 3.6, 22.2, 8.5)
+    + peak(gigahertz, 10.6, 183.3, 9)
+    + peak(gigahertz, 8.9, 325.4, 26.3)
+  (0.06575 + peaks) * gigahertz.powi(2) * 0.00075
+}
+
+// A gas absorbs most around each frequency at which it resonates.
+fn peak(gigahertz: F64, strength: F64, center: F64, spread: F64) -> F64 {
+  strength / ((gigahertz - center).powi(2) + spread)
+}
+
 // The fraction of the year in which multipath fades the signal by more than `margin` dB, by the
 // Barnett-Vigants formula.
 pub fn multipath_fraction(gigahertz: F64, kilometers: F64, roughness: F64, margin: F64) -> F64 {

@@ -17,9 +17,11 @@ pub fn render(entries: Entries) -> Text {
     {results_heading}
     {results.render(entries)}
     Method
-    Path loss is the free-space loss. Rain is by ITU-R P.838-3 and P.530-17, for
-    horizontal polarization. Multipath is by Barnett-Vigants, for a temperate
-    climate. Time that is lost to both at once counts once. A year is 365 days.
+    Path loss is the free-space loss plus the air absorption. The absorption is an
+    approximation for sea level, 15 °C and 7.5 g/m³ of water vapor. Rain is by
+    ITU-R P.838-3 and P.530-17, for horizontal polarization. Multipath is by
+    Barnett-Vigants, for a temperate climate. Time that is lost to both at once
+    counts once. A year is 365 days.
 
     """
 }

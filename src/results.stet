@@ -14,6 +14,14 @@ pub fn render(entries: Entries) -> Text {
 
 fn figures(entries: Entries) -> List<List<Text>> {
   // Each figure is shown as soon as it's known, under its own label.
+  claim if budget.free_space_loss(entries) is some(loss) {
+    shows(result, "Free-space loss", "{loss}")
+  }
+
+  claim if budget.air_absorption(entries) is some(loss) {
+    shows(result, "Air absorption", "{loss}")
+  }
+
   claim if budget.path_loss(entries) is some(loss) { shows(result, "Path loss", "{loss}") }
   claim if budget.received_level(entries) is some(level) {
     shows(result, "Received level", "{level}")
@@ -38,6 +46,11 @@ fn figures(entries: Entries) -> List<List<Text>> {
   }
 
   var rows = List<List<Text>>()
+  if budget.free_space_loss(entries) is some(loss) {
+    rows.push(["Free-space loss", "{loss}", "dB"])
+  }
+
+  if budget.air_absorption(entries) is some(loss) { rows.push(["Air absorption", "{loss}", "dB"]) }
   if budget.path_loss(entries) is some(loss) { rows.push(["Path loss", "{loss}", "dB"]) }
   if budget.received_level(entries) is some(level) {
     rows.push(["Received level", "{level}", "dBm"])
@@ -95,7 +108,7 @@ fn verdict_line(entries: Entries) -> Text? {
 }
 
 // The ways in which a figure can be outside what its formula was made for.
-type Caution = absorption | no_margin | rain_extrapolated(RainLimit) | thin_margin
+type Caution = no_margin | rain_extrapolated(RainLimit) | thin_margin
 
 // The limits of ITU-R P.530's rain method.
 table RainLimit | words: Str {
@@ -107,7 +120,6 @@ table RainLimit | words: Str {
 
 fn Caution.words(self) -> Text {
   match self {
-    :absorption => "the path loss leaves out absorption by the air, which matters from 20 GHz."
     :no_margin => "the hop has no fade margin, so it counts as down all year."
     :rain_extrapolated(limit) => {
       "the rain outage is extrapolated, since its model stops at {limit.words}."
@@ -117,8 +129,6 @@ fn Caution.words(self) -> Text {
 }
 
 fn cautions(entries: Entries) -> List<Caution> {
-  claim result.has(:absorption)
-    == (entries.frequency is some(band) and band >= 20 and entries.length is not none)
   claim result.has(:no_margin) == (budget.fade_margin(entries) is some(left) and left <= 0)
   claim result.has(:thin_margin)
     == (entries.roughness is not none
@@ -130,10 +140,6 @@ fn cautions(entries: Entries) -> List<Caution> {
   }
 
   var found = List<Caution>()
-  if entries.frequency is some(frequency) and frequency >= 20 and entries.length is not none {
-    found.push(:absorption)
-  }
-
   margin = budget.fade_margin(entries) else return found
   if budget.is_always_down(margin) {
     found.push(:no_margin)

@@ -4,22 +4,24 @@ import ./units { Db, Dbm, Gain, Gigahertz, Kilometers, Loss, RainRate, Roughness
 
 test "a finished worksheet's results" {
   expect render(example_hop) == """
-    Path loss           137.55  dB
-    Received level      -39.80  dBm
-    Fade margin          35.20  dB
-    Rain outage            379  s a year  (6.3 minutes)
-    Multipath outage        26  s a year
-    Combined outage        405  s a year  (6.8 minutes)
+    Free-space loss     137.55  dB
+    Air absorption        0.59  dB
+    Path loss           138.14  dB
+    Received level      -40.39  dBm
+    Fade margin          34.61  dB
+    Rain outage            408  s a year  (6.8 minutes)
+    Multipath outage        30  s a year
+    Combined outage        438  s a year  (7.3 minutes)
     Allowed outage       1,576  s a year  (26.3 minutes)
-    Availability      99.99871  %
-    MEETS the 99.995 % target, with 1,171 s a year to spare.
+    Availability      99.99861  %
+    MEETS the 99.995 % target, with 1,138 s a year to spare.
 
     """
 }
 
 test "a missed target says by how much" {
   expect render(Entries { ..example_hop, target: 100 })
-    .ends_with("MISSES the 100 % target, by 405 s a year.\n")
+    .ends_with("MISSES the 100 % target, by 438 s a year.\n")
 }
 
 test "a hop that is beyond several limits gets every note" {
@@ -27,7 +29,7 @@ test "a hop that is beyond several limits gets every note" {
     ..example_hop,
     frequency: 23,
     length: 12,
-    threshold: -50,
+    threshold: -52.34,
     rain: 145,
     roughness: 4,
     target: 99.99901,
@@ -35,7 +37,6 @@ test "a hop that is beyond several limits gets every note" {
 
   expect render(hop).ends_with("""
     MISSES the 99.99901 % target, by 892,988 s a year.
-    Note: the path loss leaves out absorption by the air, which matters from 20 GHz.
     Note: the rain outage is extrapolated, since its model stops at 1 % of a year.
     Note: the multipath outage may be too low, since its model needs a 15 dB margin.
 
@@ -44,8 +45,13 @@ test "a hop that is beyond several limits gets every note" {
 
 test "an unfinished worksheet shows the figures that it can" {
   expect render(Entries {}) == ""
-  expect render(Entries { ..example_hop, threshold: none })
-    == "Path loss       137.55  dB\nReceived level  -39.80  dBm\n"
+  expect render(Entries { ..example_hop, threshold: none }) == """
+    Free-space loss  137.55  dB
+    Air absorption     0.59  dB
+    Path loss        138.14  dB
+    Received level   -40.39  dBm
+
+    """
 }
 
 test "long outages are also given in a larger unit" {
@@ -59,33 +65,28 @@ test "long outages are also given in a larger unit" {
 
 test "a figure beyond its model's limits gets a note" {
   (hop, words) = each(
-    (Entries { ..example_hop, frequency: 23 }, "absorption by the air"),
-    (Entries { ..example_hop, threshold: -39.80 }, "no fade margin"),
-    (Entries { ..example_hop, threshold: -54.79 }, "15 dB margin"),
-    (Entries { ..example_hop, threshold: -40 }, "stops at 1 % of a year"),
+    (Entries { ..example_hop, threshold: -40.39 }, "no fade margin"),
+    (Entries { ..example_hop, threshold: -55.38 }, "15 dB margin"),
+    (Entries { ..example_hop, threshold: -40.59 }, "stops at 1 % of a year"),
     (Entries { ..example_hop, power: 30 }, "stops at 315 s a year"),
     (Entries { ..example_hop, length: 61 }, "stops at 60 km"),
     (Entries { ..example_hop, frequency: 101 }, "stops at 100 GHz"),
   )
   expect render(hop).contains(words)
   expect cautions(Entries { ..example_hop, rain: 0 }) == []
+  expect cautions(Entries { ..example_hop, frequency: 23 }) == []
 }
 
 test "each note starts exactly at its limit" {
   (within, beyond, words) = each(
     (
-      Entries { ..example_hop, frequency: 19.999 },
-      Entries { ..example_hop, frequency: 20 },
-      "the path loss leaves out absorption by the air, which matters from 20 GHz.",
-    ),
-    (
-      Entries { ..example_hop, threshold: -54.80 },
-      Entries { ..example_hop, threshold: -54.79 },
+      Entries { ..example_hop, threshold: -55.39 },
+      Entries { ..example_hop, threshold: -55.38 },
       "the multipath outage may be too low, since its model needs a 15 dB margin.",
     ),
     (
-      Entries { ..example_hop, threshold: -39.81 },
-      Entries { ..example_hop, threshold: -39.80 },
+      Entries { ..example_hop, threshold: -40.40 },
+      Entries { ..example_hop, threshold: -40.39 },
       "the hop has no fade margin, so it counts as down all year.",
     ),
     (
@@ -104,16 +105,16 @@ test "each note starts exactly at its limit" {
 }
 
 test "the rain note starts where the printed outage leaves its model" {
-  last_within = Entries { ..example_hop, power: 21.48 }
-  first_beyond = Entries { ..example_hop, power: 21.49 }
+  last_within = Entries { ..example_hop, power: 22.07 }
+  first_beyond = Entries { ..example_hop, power: 22.08 }
   expect budget.rain_outage(last_within) == 316 and cautions(last_within) == []
   expect budget.rain_outage(first_beyond) == 315
   expect cautions(first_beyond) == [:rain_extrapolated(:least_outage)]
 }
 
 test "the rain note starts again above 1 % of a year" {
-  last_within = Entries { ..example_hop, threshold: -41.79 }
-  first_beyond = Entries { ..example_hop, threshold: -41.78 }
+  last_within = Entries { ..example_hop, threshold: -42.38 }
+  first_beyond = Entries { ..example_hop, threshold: -42.37 }
   expect budget.rain_outage(last_within) == 313_705 and cautions(last_within) == [:thin_margin]
   expect budget.rain_outage(first_beyond) == 316_246
   expect cautions(first_beyond) == [:rain_extrapolated(:most_outage), :thin_margin]

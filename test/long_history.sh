@@ -8,4 +8,4 @@ awk 'BEGIN { for (i = 0; i < 1000000; i++) printf "power %d.00\n", i % 30 }' >> 
 
 awk 'BEGIN { print "recall"; for (i = 1; i <= 1000; i++) print "power", i / 50 }' | "$PROGRAM" > out
 test "$(grep -c '^Combined outage' out)" = 1001
-tail -n 2 out | grep -qxF 'MEETS the 99.995 % target, with 1,171 s a year to spare.'
+tail -n 2 out | grep -qxF 'MEETS the 99.995 % target, with 1,138 s a year to spare.'

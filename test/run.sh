@@ -10,17 +10,17 @@ expect_line() {
 printf '%s\n' 20 38.5 42 0.5 0.75 1.5 18 10 -75 32 1 99.995 > answers
 
 { cat answers; echo 'power 23'; } | "$PROGRAM" > out
-expect_line out 'Fade margin          35.20  dB'
-expect_line out 'Fade margin          38.20  dB'
+expect_line out 'Fade margin          34.61  dB'
+expect_line out 'Fade margin          37.61  dB'
 
 { cat answers; echo 'save ridge.txt'; } | "$PROGRAM" > out
-expect_line ridge.txt 'MEETS the 99.995 % target, with 1,171 s a year to spare.'
+expect_line ridge.txt 'MEETS the 99.995 % target, with 1,138 s a year to spare.'
 
 printf '%s\n' 'open ridge.txt' 'target 99.999' 'save ridge.txt' y | "$PROGRAM" > out
-expect_line ridge.txt 'MISSES the 99.999 % target, by 90 s a year.'
+expect_line ridge.txt 'MISSES the 99.999 % target, by 123 s a year.'
 
 echo recall | "$PROGRAM" > out
-expect_line out 'MISSES the 99.999 % target, by 90 s a year.'
+expect_line out 'MISSES the 99.999 % target, by 123 s a year.'
 
 # A folder can't be read as input.
 status=0
