@@ -87,6 +87,19 @@ test "a refused line changes nothing, and a script is told of it" with scenarios
   })
 }
 
+test "a script stops at a refused answer, or at one that follows a blank line" with scenarios {
+  with_tool(() => {
+    (second, refusal, line_number) = each(
+      ("38,5", "tx-gain takes a number from -200 to 200 dBi, in steps of 0.01, not \"38,5\"", 2),
+      ("", "\"42\" comes straight after a blank line, so it needs its entry's name", 3),
+    )
+    run = type_lines("20\n{second}\n42\n0.5\n")
+    expect type_lines("recall\n").stdout.contains(Entries { power: 20 }.render())
+    expect run.stderr == "hop: {refusal}\nhop: stopped at line {line_number}\n"
+    expect run.exit_code == 1
+  })
+}
+
 test "a refused answer is asked for again, and a blank one keeps the entry" with scenarios {
   with_tool(() => {
     expect type_lines(answers + "length\n0\n12\n").stdout.contains("12.000 km (was 10.000)")
@@ -476,6 +489,20 @@ test "a refused answer in a paste doesn't move the later ones into other entries
     press(app, paste(answers.replace("38.5", "38,5")), "Transmit antenna gain (dBi)>")
     expect screen(app).contains("\"38,5\"\nhop: the rest of the paste was skipped\n")
     app.type_text(control_d)
+    expect app.wait_for_exit(1s) == 0
+    expect type_lines("recall\n").stdout.contains(Entries { power: 20 }.render())
+  })
+}
+
+test "a blank line in a paste doesn't move the later answers into other entries" with scenarios {
+  with_tool(() => {
+    app = start_at_terminal()
+    press(app, paste("20\n\n42\n0.5\n"), "Transmit antenna gain (dBi)>")
+    expect screen(app).contains("hop: \"42\" comes straight after a blank line")
+
+    // Up doesn't offer the refused value under a name that it wasn't meant for.
+    press(app, up, "(dBi)> 42")
+    app.type_text(control_c + control_d)
     expect app.wait_for_exit(1s) == 0
     expect type_lines("recall\n").stdout.contains(Entries { power: 20 }.render())
   })
