@@ -529,6 +529,46 @@ test "whichever line of a paste is refused, and why, only those before it are ta
   })
 }
 
+// What may stand in a column of answers, in place of one of them.
+table Flaw       | line: Str {
+  empty          | ""
+  spaces         | " \t"
+  no_break_space | "\u{a0}"
+  comma          | "1,5"
+  out_of_range   | "1001"
+  words          | "n/a"
+  wrong_unit     | "power 1 W"
+  missing_file   | "open missing.txt"
+  early_save     | "save a.txt"
+}
+
+test "whatever is wrong with a column of answers, each lands in its own entry or in none" (
+  flaws: Map<Field, Flaw>,
+  is_pasted: Bool,
+  has_carriage_returns: Bool,
+) with scenarios {
+  var column = "", kept = "", is_sound = true
+  for field in Field.all {
+    number = example_hop.number(field) else panic("the example is finished")
+    column.add(flaws.get(field)?.line else number)
+    column.add(if has_carriage_returns { "\r\n" } else { "\n" })
+    is_sound = is_sound and not flaws.has(field)
+    if is_sound { kept.add("{field.word} {number}\n") }
+  }
+
+  with_tool(() => {
+    if is_pasted {
+      app = start_at_terminal()
+      app.type_text(paste(column) + control_d)
+      expect app.wait_for_exit(1s) == 0
+    } else {
+      _ = type_lines(column)
+    }
+
+    expect (read_file(history_file) else "") == kept
+  })
+}
+
 test "at a terminal, a line that was meant for the worksheet isn't taken for a yes" with scenarios {
   with_tool(() => {
     write_file("a.txt", "precious")
