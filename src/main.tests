@@ -24,6 +24,14 @@ fn with_tool(scene: fn()) {
 
 fn type_lines(lines: Str) -> CommandResult { run_command("", input: lines) }
 
+// Types the lines at a terminal whose output is piped on, so that there is no editor.
+fn type_at_terminal(lines: Str) -> CommandResult {
+  app = start_command("", has_piped_output: true, has_terminal: true)
+  app.type_text(lines + "quit\n")
+  exit_code = app.wait_for_exit(1m) else panic("it has been told to quit")
+  CommandResult { exit_code, stdout: app.stdout(), stderr: app.terminal_output().replace("\r", "") }
+}
+
 test "the worksheet asks for each entry, and then has the results" with scenarios {
   with_tool(() => {
     run = type_lines(answers)
@@ -76,8 +84,10 @@ test "an entry can be changed in the middle of the questions" with scenarios {
 
 test "a refused line changes nothing, and a script is told of it" with scenarios {
   with_tool(() => {
-    run = type_lines(answers + "power 2o\n25\nshow\n")
-    expect run.exit_code == 1
+    lines = answers + "power 2o\n25\nshow\n"
+    expect type_lines(lines).exit_code == 1
+
+    run = type_at_terminal(lines)
     expect run.stderr == """
       hop: power takes a number from -200 to 200 dBm, in steps of 0.01, not "2o"
       hop: say which entry to change, as in: power 23
@@ -102,23 +112,25 @@ test "a script stops at a refused answer, or at one that follows a blank line" w
 
 test "a refused answer is asked for again, and a blank one keeps the entry" with scenarios {
   with_tool(() => {
-    expect type_lines(answers + "length\n0\n12\n").stdout.contains("12.000 km (was 10.000)")
+    expect type_at_terminal(answers + "length\n0\n12\n").stdout.contains("12.000 km (was 10.000)")
     expect type_lines(answers + "length\n\n12\n").exit_code == 1
+    expect type_at_terminal(answers + "length\n\n12\n").stderr.contains("say which entry")
   })
 }
 
 // Runs a session for each list of steps, and compares all that it prints and saves with the model.
 fn expect_the_model(sessions: [List<Step>]) {
+  is_script = each(false, true)
   with_tool(() => {
     var disk = session_model.Disk {}
     for steps in sessions {
       expected = Sitting.of(disk, steps)
       disk = expected.disk
 
-      run = type_lines(expected.typed)
+      run = if is_script { type_lines(expected.typed) } else { type_at_terminal(expected.typed) }
       expect run.stdout == expected.printed
       expect run.stderr.lines().size == expected.refusals
-      expect run.exit_code == min(expected.refusals, 1)
+      expect run.exit_code == if is_script { min(expected.refusals, 1) } else { 0 }
       for file in session_model.File.all { expect read_file(file.name) == disk.report(file) }
     }
   })
@@ -255,7 +267,7 @@ test "a line that doesn't answer the overwrite question is still carried out" wi
 test "a file that can't be opened or saved leaves the worksheet as it was" with scenarios {
   with_tool(() => {
     write_file("list.txt", "milk")
-    run = type_lines(answers + "open x\nopen list.txt\nsave no/a\nsave ../a\nsave a.txt\n")
+    run = type_at_terminal(answers + "open x\nopen list.txt\nsave no/a\nsave ../a\nsave a.txt\n")
     expect run.stderr == """
       hop: can't open x: no such file or folder
       hop: can't open list.txt: it isn't a hop budget report
@@ -270,21 +282,21 @@ test "a file that can't be opened or saved leaves the worksheet as it was" with 
 test "a save that the disk has no room for is refused, and can be tried again" with scenarios {
   with_tool(() => {
     write_file("old.txt", "precious")
-    app = start_command("")
+    app = start_command("", has_piped_output: true, has_terminal: true)
     app.type_text(answers)
     wait_for(1s, () => app.stdout().contains("MEETS"))
 
     set_disk_fault(:full)
     app.type_text("save new.txt\nsave old.txt\ny\n")
-    wait_for(1s, () => app.stderr().lines().size == 2)
-    expect app.stderr().starts_with("hop: can't save new.txt: ")
-    expect app.stderr().contains("\nhop: can't save old.txt: ")
+    wait_for(1s, () => app.terminal_output().lines().size == 2)
+    expect app.terminal_output().starts_with("hop: can't save new.txt: ")
+    expect app.terminal_output().contains("\nhop: can't save old.txt: ")
     expect not app.stdout().contains("Saved")
     expect read_file("new.txt") is none and read_file("old.txt") == "precious"
 
     set_disk_fault(:ok)
     app.type_text("save new.txt\nquit\n")
-    expect app.wait_for_exit(1s) == 1
+    expect app.wait_for_exit(1s) == 0
     expect read_file("new.txt") == report.render(example_hop)
   })
 }
