@@ -3,7 +3,8 @@
 ## Open questions
 - **Are the constants right?** Those for rain, multipath and the air's absorption, and the tests' reference values, haven't been compared with the recommendations. Compare them before a real route depends on them.
 - **Should a path that is too short for its antennas get a note?** It gets none. Over 10 m at 18 GHz, README.md's antennas receive more power than was sent.
-- **Should piped input stop at a refused line?** It goes on, since a person may be typing into the pipe, and the exit code is 1. So after a refused answer, a script's later answers each go into the entry before their own, and into the history. A blank line in place of an answer does the same, in a pipe or a paste, with no refusal. Lines that name their entries, as in `power 23`, can't be misplaced.
+- **Should a paste be guarded where there is no line editor?** Only the editor can tell a paste from typing. So with `hop | tee log`, or at a dumb terminal, pasted lines count as typed, and a refused or blank one still shifts the later answers. Guarding against that would change typing there too.
+- **Should a blank line hold back more than the next line?** It doesn't. Piping in `20`, a blank line, `rx-gain 42` and `0.5` takes 0.5 as the transmit gain, which is still being asked for.
 - **Should `open` ask before it replaces unsaved entries?** It doesn't, and `recall` then goes on from the report, so the unsaved values can only be had one at a time, with Up. A script or a second session displaces them in the same way.
 
 ## Rules that must always hold
@@ -14,6 +15,7 @@
 5. Changing one entry changes no other, and a refused line changes nothing.
 6. A saved file is never overwritten unless I said yes.
 7. An entry that I recall, or open from a report, has exactly the value that I entered.
+8. A piped or pasted answer never lands in another entry because the line before it was refused or blank.
 
 ## Other rules
 - No entry has a default, and an unfinished worksheet can't be saved.
@@ -33,7 +35,9 @@
 - A note follows the results when the margin is under 15 dB, and when the rain outage is beyond its model: over 100 GHz, over 60 km, or outside 0.001 % to 1 % of the year. Each waits for the figure that it is about, and only one of the rain model's limits is named. A rain rate of 0 gets no note about rain, and a hop with no margin gets a note that says so in place of those about its outages.
 - A file's name is the rest of the line, with any spaces or quotes in it. A symbolic link is never saved over, and is only opened if it stays inside the working folder.
 - When an entry is being edited, Ctrl-C or a blank line leaves it as it was.
-- At a terminal, the lines of a paste are carried out in turn. If one is refused, the rest are skipped, and the worksheet says so.
+- At a terminal, the lines of a paste are carried out in turn. If one is refused, the rest are skipped, and the worksheet says so. Lines that are joined with Alt-Enter count as a paste.
+- Where the input isn't a terminal, the first refused line ends the run, and standard error then says `hop: stopped at line N`. Every line counts, from 1, even a blank one or the answer to a question. If an overwrite fails after a yes, N is the line of the `save`. A declined overwrite doesn't end the run.
+- In such input, or within one paste, a value without an entry's name is refused straight after a blank line, even one that answered an overwrite question. A line with only spaces is blank.
 - Opening a report reads its entries, which have to be in its first 64 KB, and works the results out again. Those entries go into the history, so that `recall` goes on from them.
 - Quitting doesn't ask about unsaved entries, since `recall` brings them back. Sessions that run at once share the history, and the last value entered wins.
 - If the history can't be read or written, the worksheet warns once and works without it.

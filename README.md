@@ -18,7 +18,7 @@ Build it with `stet build`, and run `tmp/main`. It asks for twelve entries in tu
 | `help` | list the entries, with their units and ranges |
 | `quit`, Ctrl-D | leave |
 
-It also reads from a pipe. This is a 10 km hop at 18 GHz:
+It also reads from a pipe, where it stops at the first line that it refuses. There, and in a paste, a value that comes straight after a blank line needs its entry's name. This is a 10 km hop at 18 GHz:
 
     printf '%s\n' 20 38.5 42 0.5 0.75 1.5 18 10 -75 32 1 99.995 'save ridge.txt' | tmp/main
 
@@ -56,7 +56,8 @@ These are proved for all entries. Each says where its proof stops.
 **A typed line**
 - A line that sets an entry changes no other, and that entry is the one whose name it begins with, or for a bare number, the one being asked for. `recall` changes no entry that has been made, `open` replaces them all with those that it read, and no other line changes any.
 - A line such as `power 23` is taken just when its number is in range and needs no rounding, and the entry then has exactly that value.
-- A refused line changes no entry, and adds nothing to the history file. If it was part of a paste, the rest of that paste is dropped.
+- A refused line changes no entry, and adds nothing to the history file. If it was part of a paste, the rest of that paste is dropped. If the input isn't a terminal, no later line is carried out, unless it was a save that you declined.
+- A bare number is refused once it has been found to follow a blank line. Finding those lines in a pipe or a paste, and counting the lines, are only tested.
 - Choosing the next question, the line editor, telling a paste from typing, taking the unit off a value, and reading the value from a line in any other form are only tested. Whole sessions are compared with a plain model.
 
 **Saving and recalling**

@@ -13,15 +13,20 @@ pub type Command =
   | help
   | quit
 
-// Why a line wasn't carried out, in words for the user.
-pub data Refusal { message: Text }
+// Why a line wasn't carried out, in words for the user. `is_declined` means that nothing was wrong
+// with the line, but the user didn't say yes to its question.
+pub data Refusal { message: Text, is_declined: Bool = false }
 
 // `asked` is the entry that a number by itself answers, if the worksheet is asking for one.
-pub fn parse(line: Str, asked: Field?) -> Command {
+// `follows_blank` is true if the line before this one, in a script or a paste, was blank.
+pub fn parse(line: Str, asked: Field?, follows_blank: Bool = false) -> Command {
   // A line only sets the entry that it names, or the one that is being asked for.
   claim if succeeds and result is :enter(field, _) {
     if is_bare_number(line.trim()) { asked == field } else { begins_with(line, field.word) }
   }
+
+  // The blank line may stand for an answer, so nobody can tell which entry this number is for.
+  claim if follows_blank and is_bare_number(line.trim()) { fails }
 
   // An entry's name, a space and a value always set that entry to that value.
   claim every field: Field {
@@ -37,6 +42,12 @@ pub fn parse(line: Str, asked: Field?) -> Command {
   typed = line.trim()
   if typed.is_empty() { return :nothing }
   if is_bare_number(typed) {
+    if follows_blank {
+      fail Refusal {
+        message: "\"{typed}\" comes straight after a blank line, so it needs its entry's name",
+      }
+    }
+
     field = asked else fail Refusal { message: "say which entry to change, as in: power 23" }
     return :enter(field, typed)
   }

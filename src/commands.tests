@@ -19,6 +19,7 @@ test "a value may have its own unit, but no other" {
 test "a refusal says what the entry takes" {
   expect enter(Entries {}, :branching, "-1") fails Refusal {
     message: "branching takes a number from 0 to 200 dB, in steps of 0.01, not \"-1\"",
+    is_declined: false,
   }
 }
 

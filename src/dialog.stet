@@ -8,19 +8,31 @@ import terminal
 import unix { Terminal }
 import extra/prompt
 
-// `history` is what the editor's Up key goes through. `waiting` holds lines that have been read but
-// not yet used.
+// A line, and its place in the script or the paste that it's from. One that was typed stands alone.
+pub data Line { text: Text, number: Int = 1, follows_blank: Bool = false }
+
+fn line_after(previous: Line?, text: Str) -> Line {
+  before = previous else return Line { text }
+  Line { text, number: before.number + 1, follows_blank: before.text.is_blank() }
+}
+
+// A script is any input that isn't a terminal. `history` is what the editor's Up key goes through.
+// `waiting` holds lines that have been read but not yet used.
 pub type Dialog {
+  pub readonly is_script: Bool,
   has_editor: Bool,
   history: List<Text>,
   input: io.Reader,
-  waiting: Deque<Text> = Deque(),
+  last_of_script: Line? = none,
+  waiting: Deque<Line> = Deque(),
 }
 
 pub fn Dialog.new(take history: List<Text>) -> Dialog {
+  is_script = not Terminal.is_terminal(:input)
+
   // The editor's raw mode would garble the results, if another program printed them, as tee does.
-  has_editor = Terminal.is_terminal(:input) and Terminal.is_terminal(:output)
-  Dialog { has_editor, history, input: io.stdin() }
+  has_editor = not is_script and Terminal.is_terminal(:output)
+  Dialog { is_script, has_editor, history, input: io.stdin() }
 }
 
 pub fn Dialog.remember(edit self, line: Str) {
@@ -29,7 +41,7 @@ pub fn Dialog.remember(edit self, line: Str) {
 
 // Returns the next line, or none at the end of the input. In the editor, the line starts as
 // `draft`.
-pub fn Dialog.ask(edit self, question: Str?, draft: Str) -> Text? {
+pub fn Dialog.ask(edit self, question: Str?, draft: Str) -> Line? {
   if @waiting.pop_front() is some(line) { return line }
   if @has_editor {
     return @edit_line(question else "hop", draft) catch terminal.NoTerminal {} {
@@ -41,17 +53,17 @@ pub fn Dialog.ask(edit self, question: Str?, draft: Str) -> Text? {
   @ask_plainly(question)
 }
 
-fn Dialog.edit_line(edit self, label: Str, draft: Str) -> Text? {
+fn Dialog.edit_line(edit self, label: Str, draft: Str) -> Line? {
   // The editor is made anew, since its own history would keep a bare number without its name.
   var editor = prompt.Input.new("{label}> ", copy @history)
   editor.set_text(draft)
   match terminal.prompt(screen => with screen_io.ScreenIo = screen { editor.read() }) {
     :text(typed) => {
       // A paste may hold several lines.
-      for line in typed.lines() { @waiting.push_back(line) }
-      @waiting.pop_front() else ""
+      for text in typed.lines() { @waiting.push_back(line_after(@waiting.last(), text)) }
+      @waiting.pop_front() else Line { text: "" }
     }
-    :interrupted => ""
+    :interrupted => Line { text: "" }
     :eof => none
   }
 }
@@ -64,16 +76,18 @@ pub fn Dialog.drop_paste(edit self) -> Bool {
   claim not @has_pasted_lines()
 
   if not @has_editor { return false }
-  had_text = @waiting.any(line => not line.is_blank())
+  had_text = @waiting.any(line => not line.text.is_blank())
   @waiting = Deque()
   had_text
 }
 
-fn Dialog.ask_plainly(edit self, question: Str?) -> Text? {
+fn Dialog.ask_plainly(edit self, question: Str?) -> Line? {
   if question is some(text) { Console.print("{text}?") }
 
   // The line may name a file, so bytes that aren't UTF-8 have to survive.
-  system.decode_file_name(try @input.read_line())
+  line = line_after(@last_of_script, system.decode_file_name(try @input.read_line()))
+  if @is_script { @last_of_script = line }
+  line
 }
 
 spec fn is_yes(line: Str) -> Bool {
@@ -85,7 +99,7 @@ spec fn is_yes(line: Str) -> Bool {
 pub fn Dialog.confirm(edit self, question: Str) -> Bool {
   claim if succeeds and result {
     last prompt.confirm(_, default) returned true and default == false
-      or last Dialog.ask_plainly returned answer and answer is some(line) and is_yes(line)
+      or last Dialog.ask_plainly returned answer and answer is some(line) and is_yes(line.text)
   }
 
   // The answer is to this question.
@@ -102,7 +116,7 @@ pub fn Dialog.confirm(edit self, question: Str) -> Bool {
 
   Console.print("{printf.replace_control_chars(question)} [y/N]")
   line = @ask_plainly(none) else return false
-  answer = line.trim().lower_ascii()
+  answer = line.text.trim().lower_ascii()
   if answer is "y" | "yes" { return true }
 
   // A script that didn't expect this question mustn't lose its next line to it.

@@ -110,6 +110,50 @@ test "a script stops at a refused answer, or at one that follows a blank line" w
   })
 }
 
+test "a blank line before a named entry or a command is harmless" with scenarios {
+  with_tool(() => {
+    run = type_lines("power 20\n\ntx-gain 38.5\n42\n\nshow\n\n")
+    expect run.exit_code == 0 and run.stderr == ""
+    expect run.stdout.contains(Entries { power: 20, tx_gain: 38.5, rx_gain: 42 }.render())
+  })
+}
+
+test "a script goes on after a declined overwrite" with scenarios {
+  with_tool(() => {
+    write_file("a.txt", "precious")
+    expect type_lines(answers + "save a.txt\nn\nsave b.txt\n").exit_code == 1
+    expect read_file("a.txt") == "precious" and read_file("b.txt") == report.render(example_hop)
+  })
+}
+
+test "a script's lines are counted around an overwrite question" with scenarios {
+  with_tool(() => {
+    write_file("a.txt", "precious")
+    (lines, ending) = each(
+      ("save a.txt\ny\nx\n", "for a list\nhop: stopped at line 15\n"),
+      ("save a.txt\nn\nx\n", "for a list\nhop: stopped at line 15\n"),
+      ("save a.txt\nx\nshow\n", "for a list\nhop: stopped at line 14\n"),
+      ("power\nsave a.txt\n\n25\n", "needs its entry's name\nhop: stopped at line 16\n"),
+    )
+    expect type_lines(answers + lines).stderr.ends_with(ending)
+  })
+}
+
+test "an overwrite that fails stops a script at its save, and not at the yes" with scenarios {
+  with_tool(() => {
+    write_file("a.txt", "precious")
+    app = start_command("")
+    app.type_text(answers + "save a.txt\n")
+    wait_for(1s, () => app.stdout().contains("[y/N]"))
+
+    set_disk_fault(:full)
+    app.type_text("y\n")
+    expect app.wait_for_exit(1s) == 1
+    expect app.stderr().starts_with("hop: can't save a.txt: ")
+    expect app.stderr().ends_with("\nhop: stopped at line 13\n")
+  })
+}
+
 test "a refused answer is asked for again, and a blank one keeps the entry" with scenarios {
   with_tool(() => {
     expect type_at_terminal(answers + "length\n0\n12\n").stdout.contains("12.000 km (was 10.000)")
@@ -124,12 +168,13 @@ fn expect_the_model(sessions: [List<Step>]) {
   with_tool(() => {
     var disk = session_model.Disk {}
     for steps in sessions {
-      expected = Sitting.of(disk, steps)
+      expected = Sitting.of(disk, steps, is_script)
       disk = expected.disk
 
       run = if is_script { type_lines(expected.typed) } else { type_at_terminal(expected.typed) }
       expect run.stdout == expected.printed
-      expect run.stderr.lines().size == expected.refusals
+      ending = if expected.stopped_at is some(line) { "hop: stopped at line {line}\n" } else { "" }
+      expect run.stderr.strip_suffix(ending)?.lines().size == expected.refusals
       expect run.exit_code == if is_script { min(expected.refusals, 1) } else { 0 }
       for file in session_model.File.all { expect read_file(file.name) == disk.report(file) }
     }
@@ -231,6 +276,7 @@ test "an unfinished worksheet isn't saved" with scenarios {
   with_tool(() => {
     expect type_lines(answers.trim_suffix("1\n99.995\n") + "save a.txt\n").stderr
       == "hop: the worksheet isn't finished. It still needs roughness, target\n"
+        + "hop: stopped at line 11\n"
     expect read_file("a.txt") is none
   })
 }
@@ -321,7 +367,8 @@ test "of two sessions that save a new name at once, one has to ask" with scenari
 
 test "an earlier session's entries can be recalled and edited" with scenarios {
   with_tool(() => {
-    expect type_lines("recall\n").stderr == "hop: no blank entry has a value to recall\n"
+    expect type_lines("recall\n").stderr
+      == "hop: no blank entry has a value to recall\nhop: stopped at line 1\n"
     _ = type_lines(answers + "rain 42\nrain 4000\n")
     expect type_lines("power 25\nrecall\nlength 12\nsave a.txt\n").exit_code == 0
     expect read_file("a.txt")
@@ -517,6 +564,22 @@ test "a blank line in a paste doesn't move the later answers into other entries"
     app.type_text(control_c + control_d)
     expect app.wait_for_exit(1s) == 0
     expect type_lines("recall\n").stdout.contains(Entries { power: 20 }.render())
+  })
+}
+
+test "at a terminal, a blank line only counts within its own paste" with scenarios {
+  with_tool(() => {
+    app = start_at_terminal()
+    keys = each(
+      "20\r\r42\r",
+      "20\r\r" + paste("42\n"),
+      paste("20\n\n") + "42\r",
+      paste("20\n\n") + paste("42\n"),
+      paste("20\n\ntx-gain 42\n"),
+    )
+    press(app, keys, "Transmit antenna gain: 42.00 dBi\nReceive antenna gain (dBi)>")
+    app.type_text(control_d)
+    expect app.wait_for_exit(1s) == 0
   })
 }
 

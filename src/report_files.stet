@@ -40,7 +40,7 @@ pub fn save(entries: Entries, name: Str, edit user: Dialog) {
   // Trying the name, and not looking first, also protects a file that has only just appeared.
   if save_if_new(path, name, text) { return }
   if not user.confirm("{name} exists. Overwrite it?") {
-    fail Refusal { message: "nothing was saved, and {name} is as it was" }
+    fail Refusal { message: "nothing was saved, and {name} is as it was", is_declined: true }
   }
 
   io.save(path, text) catch e { fail cannot("save", name, "{e.reason}") }
@@ -58,7 +58,7 @@ fn save_if_new(path: Path, name: Str, text: Str) -> Bool {
 pub fn open(name: Str) -> Entries {
   path = path_of(name)
   text = read_start(path) catch e { fail cannot("open", name, "{e.reason}") }
-  report.parse(text) catch Refusal { message } { fail cannot("open", name, message) }
+  report.parse(text) catch Refusal { message, .. } { fail cannot("open", name, message) }
 }
 
 // A report's entries are in its first kilobyte, and a file that's named by mistake may be huge.

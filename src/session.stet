@@ -2,7 +2,7 @@
 import io
 import printf
 import ./commands { Command, Refusal }
-import ./dialog { Dialog }
+import ./dialog { Dialog, Line }
 import ./entries { Entries, Field }
 import ./history { History }
 import ./report_files
@@ -23,6 +23,11 @@ pub fn Session.new() -> Session {
 }
 
 pub fn Session.run(edit self) {
+  // A script's later answers count on each line being taken, so none follows a refused one.
+  claim before Session.take_line(_, _, _) {
+    not (old @dialog.is_script and Session.take_line returned :refused)
+  }
+
   Console.print("Hop budget worksheet. Answer each question, or type help.")
   if not @history.earlier.is_empty() { Console.print("Type recall to go on where you left off.") }
 
@@ -30,22 +35,29 @@ pub fn Session.run(edit self) {
     asked = @editing else @entries.blanks().first()
     draft = if @editing is some(field) { @entries.number(field) } else { none }
     line = @dialog.ask(asked.map(field => question(field)), draft else "") else return
-    if @take_line(line, asked) is :quit { return }
+    match @take_line(line, asked) {
+      :quit => return
+      :refused if @dialog.is_script => {
+        io.print_error("hop: stopped at line {line.number}")
+        return
+      }
+      :done | :declined | :refused => {}
+    }
   }
 }
 
-type Outcome = done | refused | quit
+type Outcome = done | declined | refused | quit
 
-fn Session.take_line(edit self, line: Str, asked: Field?) -> Outcome {
+fn Session.take_line(edit self, line: Line, asked: Field?) -> Outcome {
   // A line changes only the entries that it's about.
-  claim if commands.parse(line, asked) returns command {
+  claim if commands.parse(line.text, asked, line.follows_blank) returns command {
     may_change(command, old @entries, @entries)
   } else {
     fails or result is :refused
   }
 
   // A value in range is always taken, and the entry then holds exactly that value.
-  claim if commands.parse(line, asked) returns command {
+  claim if commands.parse(line.text, asked, line.follows_blank) returns command {
     if command is :enter(field, value) {
       match field.units_in(commands.without_unit(value, field)) {
         some(units) => succeeds and result is :done and @entries.units(field) == units
@@ -54,22 +66,27 @@ fn Session.take_line(edit self, line: Str, asked: Field?) -> Outcome {
     }
   }
 
-  // A line that's refused changes no entry, and nothing that later sessions would recall.
-  claim if fails or result is :refused {
+  // A line that isn't carried out changes no entry, and nothing that later sessions would recall.
+  claim if fails or result is :declined | :refused {
     @entries == old @entries and @editing == old @editing and History.record never called
   }
 
   // The rest of a paste was written in the belief that this line would be taken, so none of it is.
-  claim if succeeds and result is :refused { not @dialog.has_pasted_lines() }
+  claim if succeeds and result is :declined | :refused { not @dialog.has_pasted_lines() }
 
-  claim if succeeds { @has_refused == (old @has_refused or result is :refused) }
+  // A refusal is never passed off as the user's own no, which a script would go on from.
+  claim if succeeds and result is :declined { last Dialog.confirm returned false }
 
-  @dialog.remember(commands.spell_out(line, asked))
-  @carry_out(commands.parse(line, asked)) catch Refusal { message } {
-    io.print_error("hop: {printf.replace_control_chars(message)}")
+  claim if succeeds {
+    @has_refused == (old @has_refused or result is :declined | :refused)
+  }
+
+  @dialog.remember(commands.spell_out(line.text, if line.follows_blank { none } else { asked }))
+  @carry_out(commands.parse(line.text, asked, line.follows_blank)) catch Refusal(refusal) {
+    io.print_error("hop: {printf.replace_control_chars(refusal.message)}")
     if @dialog.drop_paste() { io.print_error("hop: the rest of the paste was skipped") }
     @has_refused = true
-    :refused
+    if refusal.is_declined { :declined } else { :refused }
   }
 }
 

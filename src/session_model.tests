@@ -94,7 +94,9 @@ pub data Disk { last_entered: Sheet = [none; 12], reports: Map<File, Sheet> = Ma
 
 pub fn Disk.report(self, file: File) -> Text? { report.render(entries_of(try @reports.get(file))) }
 
+// `refusals` includes the questions that were declined.
 pub data Sitting {
+  is_script: Bool,
   disk: Disk,
   earlier: Sheet,
   sheet: Sheet = [none; 12],
@@ -102,10 +104,11 @@ pub data Sitting {
   typed: Text = "",
   printed: Text = "",
   refusals: Int = 0,
+  stopped_at: Int? = none,
 }
 
-pub fn Sitting.of(disk: Disk, steps: [Step]) -> Sitting {
-  var sitting = Sitting { disk, earlier: disk.last_entered }
+pub fn Sitting.of(disk: Disk, steps: [Step], is_script: Bool) -> Sitting {
+  var sitting = Sitting { is_script, disk, earlier: disk.last_entered }
   sitting.print("Hop budget worksheet. Answer each question, or type help.")
   if disk.last_entered.any(hop => hop is not none) {
     sitting.print("Type recall to go on where you left off.")
@@ -117,6 +120,12 @@ pub fn Sitting.of(disk: Disk, steps: [Step]) -> Sitting {
       sitting.editing = if step is :name(field) { Int(field) } else { none }
     } else {
       sitting.refusals += 1
+      lines = sitting.typed.lines()
+      if is_script and lines.last() != "n" {
+        sitting.stopped_at = lines.size
+        sitting.type_line("power 1")  // This must have no effect.
+        break
+      }
     }
 
     sitting.ask()
@@ -142,7 +151,9 @@ fn Sitting.accepts(edit self, step: Step) -> Bool {
       @set(Int(field), hop)
     }
     :answer(hop) => {
+      follows_blank = @typed.lines().last() == ""
       @type_line(rows[@asked() else 0].numbers[Int(hop)])
+      if @is_script and follows_blank { return false }
       @set(@asked() else return false, hop)
     }
     :name(field) => @type_line(rows[Int(field)].word)
