@@ -661,6 +661,23 @@ test "at a terminal, a line that was meant for the worksheet isn't taken for a y
   })
 }
 
+const replace_question = "Replace the unsaved entries? [y/N]"
+
+test "at a terminal, open replaces unsaved entries only after a yes" with scenarios {
+  with_tool(() => {
+    app = start_at_terminal()
+    press(app, paste(answers + "save a.txt\npower 23\n"), "hop>")
+    press(app, "open missing.txt\r", "no such file or folder\nhop>")
+
+    (answer, power) =
+      each(("n\r", "23.00"), ("\r", "23.00"), (control_c, "23.00"), ("y\r", "20.00"))
+    press(app, "open a.txt\r", replace_question)
+    press(app, answer, "hop>")
+    press(app, "power\r", "Transmit power (dBm)> {power}")
+    expect type_lines("recall\n").stdout.contains(" {power}  dBm\nTransmit antenna gain")
+  })
+}
+
 test "a terminal that can't run the editor gets plain lines" with scenarios {
   scenarios.run(main, autostart: false, settings: ["XDG_STATE_HOME=state", "TERM=dumb"], () => {
     app = start_command("", has_terminal: true)
