@@ -208,7 +208,7 @@ test "changing any one entry of a finished worksheet leaves the others alone" wi
 test "opening a report replaces every entry, for this session and the next" with scenarios {
   others = Field.all.map(field => Step.set(field, :other))
   expect_the_model([
-    all_answers(:example) + [:save(:ridge, true)] + others + [:open(:ridge), :help, :show],
+    all_answers(:example) + [:save(:ridge, true)] + others + [:open(:ridge, true), :help, :show],
     [:recall],
   ])
 }

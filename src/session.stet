@@ -8,12 +8,14 @@ import ./history { History }
 import ./report_files
 import ./results
 
-// `editing` is an entry that the user named without a value, which is asked for next.
+// `editing` is an entry that the user named without a value, which is asked for next. `stored` is
+// what this session last saved or opened.
 pub type Session {
   dialog: Dialog,
   history: History,
   entries: Entries = Entries {},
   editing: Field? = none,
+  stored: Entries? = none,
   pub readonly has_refused: Bool = false,
 }
 
@@ -121,6 +123,20 @@ fn Session.carry_out(edit self, command: Command) -> Outcome {
     last report_files.open(name) returned opened and name == typed and @entries == opened
   }
 
+  // At a terminal, entries that no report holds are only replaced after a yes.
+  claim if succeeds and command is :open(_) and not old @dialog.is_script {
+    old @entries == Entries {}
+      or old @stored == old @entries
+      or last Dialog.confirm(_, shown) returned true and shown == "Replace the unsaved entries?"
+  }
+
+  // Entries only count as stored once they really have been saved or opened.
+  claim if succeeds and command is :save(_) | :open(_) {
+    @stored == @entries
+  } else {
+    @stored == old @stored
+  }
+
   match command {
     :nothing | :change(_) => {}
     :enter(field, value) => @enter(field, value)
@@ -160,11 +176,13 @@ fn Session.recall(edit self) {
 
 fn Session.save(edit self, name: Str) {
   report_files.save(@entries, name, edit @dialog)
+  @stored = @entries
   Console.print("Saved {printf.replace_control_chars(name)}.")
 }
 
 fn Session.open(edit self, name: Str) {
   @entries = report_files.open(name)
+  @stored = @entries
   @history.record(@entries, Field.all)
   @show()
 }

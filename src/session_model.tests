@@ -75,7 +75,7 @@ fn entries_of(sheet: Sheet) -> Entries {
 
 pub type File = ridge | valley
 
-// `save` only types its answer if it will be asked for one.
+// `save` and `open` only type their answer if they will be asked for one.
 pub type Step =
   | set(Field, Hop)
   | answer(Hop)
@@ -87,7 +87,7 @@ pub type Step =
   | show
   | recall
   | save(File, is_yes: Bool)
-  | open(File)
+  | open(File, is_yes: Bool)
 
 // What outlasts a session.
 pub data Disk { last_entered: Sheet = [none; 12], reports: Map<File, Sheet> = Map() }
@@ -100,6 +100,7 @@ pub data Sitting {
   disk: Disk,
   earlier: Sheet,
   sheet: Sheet = [none; 12],
+  stored: Sheet? = none,
   editing: Int? = none,
   typed: Text = "",
   printed: Text = "",
@@ -182,12 +183,7 @@ fn Sitting.accepts(edit self, step: Step) -> Bool {
       @show()
     }
     :save(file, is_yes) => return @saves(file, is_yes)
-    :open(file) => {
-      @type_line("open {file.name}")
-      @sheet = @disk.reports.get(file) else return false
-      @disk.last_entered = @sheet
-      @show()
-    }
+    :open(file, is_yes) => return @opens(file, is_yes)
   }
 
   true
@@ -207,14 +203,34 @@ fn Sitting.saves(edit self, file: File, is_yes: Bool) -> Bool {
   @type_line("save {file.name}")
   if @sheet.any(hop => hop is none) { return false }
   if @disk.reports.has(file) {
-    @print("{file.name} exists. Overwrite it? [y/N]")
-    @type_line(if is_yes { "y" } else { "n" })
+    @reply("{file.name} exists. Overwrite it?", is_yes)
     if not is_yes { return false }
   }
 
   @disk.reports[file] = @sheet
+  @stored = @sheet
   @print("Saved {file.name}.")
   true
+}
+
+fn Sitting.opens(edit self, file: File, is_yes: Bool) -> Bool {
+  @type_line("open {file.name}")
+  opened = @disk.reports.get(file) else return false
+  if not @is_script and @sheet.any(hop => hop is not none) and @stored != @sheet {
+    @reply("Replace the unsaved entries?", is_yes)
+    if not is_yes { return false }
+  }
+
+  @sheet = opened
+  @stored = opened
+  @disk.last_entered = opened
+  @show()
+  true
+}
+
+fn Sitting.reply(edit self, question: Str, is_yes: Bool) {
+  @print("{question} [y/N]")
+  @type_line(if is_yes { "y" } else { "n" })
 }
 
 fn Sitting.show(edit self) {
