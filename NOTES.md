@@ -5,7 +5,6 @@
 - **Should a path that is too short for its antennas get a note?** It gets none. Over 10 m at 18 GHz, README.md's antennas receive more power than was sent.
 - **Should a paste be guarded where there is no line editor?** Only the editor can tell a paste from typing. So with `hop | tee log`, or at a dumb terminal, pasted lines count as typed, and a refused or blank one still shifts the later answers. Guarding against that would change typing there too.
 - **Should a blank line hold back more than the next line?** It doesn't. Piping in `20`, a blank line, `rx-gain 42` and `0.5` takes 0.5 as the transmit gain, which is still being asked for.
-- **Should `open` ask before it replaces unsaved entries?** It doesn't, and `recall` then goes on from the report, so the unsaved values can only be had one at a time, with Up. A script or a second session displaces them in the same way.
 
 ## Rules that must always hold
 1. The path loss is exactly the sum of the two rows above it. The received level is the transmit power plus the gains, minus the losses and all of that path loss, to the hundredth of a decibel.
@@ -16,6 +15,7 @@
 6. A saved file is never overwritten unless I said yes.
 7. An entry that I recall, or open from a report, has exactly the value that I entered.
 8. A piped or pasted answer never lands in another entry because the line before it was refused or blank.
+9. At a terminal, `open` never replaces unsaved entries unless I said yes.
 
 ## Other rules
 - No entry has a default, and an unfinished worksheet can't be saved.
@@ -39,8 +39,9 @@
 - Where the input isn't a terminal, the first refused line ends the run, and standard error then says `hop: stopped at line N`. Every line counts, from 1, even a blank one or the answer to a question. If an overwrite fails after a yes, N is the line of the `save`. A declined overwrite doesn't end the run.
 - In such input, or within one paste, a value without an entry's name is refused straight after a blank line, even one that answered an overwrite question. A line with only spaces is blank.
 - Opening a report reads its entries, which have to be in its first 64 KB, and works the results out again. Those entries go into the history, so that `recall` goes on from them.
+- Entries are unsaved unless they equal those last saved or opened in this session, so recalled ones are unsaved too. `open` asks about them only if the input is a terminal and the report is good. Anything but yes leaves the entries and the history as they were, and skips the rest of a paste.
 - Quitting doesn't ask about unsaved entries, since `recall` brings them back. Sessions that run at once share the history, and the last value entered wins.
 - If the history can't be read or written, the worksheet warns once and works without it.
 - The line editor needs a terminal for both input and output. Otherwise, as in `hop | tee log`, the questions are plain lines of the output, and Ctrl-C ends the program.
-- Without the line editor, the line after an overwrite question answers it. A line that isn't yes or no keeps the file, and is then carried out as usual.
+- Without the line editor, the line after a question from `save` or `open` answers it. A line that isn't yes or no counts as no, and is then carried out as usual.
 - The exit code is 1 if input that isn't from a terminal had a line refused or a save declined, 2 for a wrong argument or input that can't be read, 101 for output that can't be written, 141 for an output pipe that was closed, and otherwise 0.

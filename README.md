@@ -14,7 +14,7 @@ Build it with `stet build`, and run `tmp/main`. It asks for twelve entries in tu
 | `recall` | fill the blank entries with the values last used in earlier sessions |
 | `show` | print the entries and the results |
 | `save ridge.txt` | save the finished worksheet as a plain report, in the working folder or below it. It asks before overwriting |
-| `open ridge.txt` | replace the entries with those of a saved report |
+| `open ridge.txt` | replace the entries with those of a saved report. At a terminal, it asks before replacing unsaved ones |
 | `help` | list the entries, with their units and ranges |
 | `quit`, Ctrl-D | leave |
 
@@ -62,6 +62,7 @@ These are proved for all entries. Each says where its proof stops.
 
 **Saving and recalling**
 - A file is overwritten only after a question that names it has been answered y or yes. At a terminal, that relies on the prompt library's answer.
+- At a terminal, `open` replaces entries that differ from those last saved or opened only after its question has been answered yes, in the same way. It never asks otherwise, nor on an empty worksheet, nor about a report that it can't read. Without a yes, no entry changes and nothing is added to the history file. Telling a terminal from other input is only tested.
 - A save succeeds only if the worksheet is finished and a file was written, and what it writes is the report of the present entries.
 - The number that is shown for an entry, and the line that the history keeps for it, read back as the same value.
 - These are only tested: that a valid save succeeds and goes to the file that was named, that a report opens with the values that were saved, that each entry is written to the history, that `recall` fills each blank with its newest value, that a report or a history that was cut short gives no wrong value, and that a crash or a failing disk leaves the old report or the new one.

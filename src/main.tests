@@ -678,6 +678,48 @@ test "at a terminal, open replaces unsaved entries only after a yes" with scenar
   })
 }
 
+test "open asks just when the entries aren't those last saved or opened" with scenarios {
+  with_tool(() => {
+    _ = type_lines(answers + "save old.txt\n")
+    (lines, is_asked) = each(
+      ("", false),
+      ("20\n", true),
+      ("recall\n", true),
+      ("open old.txt\n", false),
+      ("open old.txt\npower 23\n", true),
+      (answers + "save a.txt\npower 23\npower 20\n", false),
+      (answers + "save a.txt\npower 23\nsave b.txt\npower 20\n", true),
+      (answers + "save old.txt\nn\n", true),
+      (answers + "save no/a.txt\n", true),
+      ("20\nopen old.txt\nn\n", true),
+    )
+    printed = type_at_terminal(lines + "open old.txt\n").stdout
+    expect printed.ends_with("{replace_question}\n") == is_asked
+  })
+}
+
+test "a script isn't asked before its entries are replaced" with scenarios {
+  with_tool(() => {
+    run = type_lines(answers + "save c.txt\npower 23\nopen c.txt\n")
+    expect run.exit_code == 0 and not run.stdout.contains("[y/N]")
+    expect run.stdout.ends_with("{example_hop.render()}\n{results.render(example_hop)}\n")
+  })
+}
+
+test "a paste can't answer open's question, and only goes on after a yes" with scenarios {
+  with_tool(() => {
+    write_file("a.txt", report.render(example_hop))
+    app = start_at_terminal()
+    press(app, paste("23\nopen a.txt\ny\nlength 12\n"), replace_question)
+    press(app, "n\r", "hop: the rest of the paste was skipped\nTransmit antenna gain (dBi)>")
+    expect read_file(history_file) == "power 23.00\n"
+
+    press(app, paste("open a.txt\nlength 12\nsave b.txt\n"), replace_question)
+    press(app, "y\r", "Saved b.txt.\nhop>")
+    expect read_file("b.txt") == report.render(Entries { ..example_hop, length: 12 })
+  })
+}
+
 test "a terminal that can't run the editor gets plain lines" with scenarios {
   scenarios.run(main, autostart: false, settings: ["XDG_STATE_HOME=state", "TERM=dumb"], () => {
     app = start_command("", has_terminal: true)

@@ -130,6 +130,16 @@ fn Session.carry_out(edit self, command: Command) -> Outcome {
       or last Dialog.confirm(_, shown) returned true and shown == "Replace the unsaved entries?"
   }
 
+  // It asks at no other time, and only about a report that it could read.
+  claim before Dialog.confirm(_, _) {
+    if command is :open(_) {
+      report_files.open returned _
+        and not old @dialog.is_script
+        and old @entries != Entries {}
+        and old @stored != old @entries
+    }
+  }
+
   // Entries only count as stored once they really have been saved or opened.
   claim if succeeds and command is :save(_) | :open(_) {
     @stored == @entries
@@ -181,8 +191,17 @@ fn Session.save(edit self, name: Str) {
 }
 
 fn Session.open(edit self, name: Str) {
-  @entries = report_files.open(name)
-  @stored = @entries
+  opened = report_files.open(name)
+  is_unsaved = @entries != Entries {} and @stored != @entries
+  if is_unsaved and not @dialog.is_script and not @dialog.confirm("Replace the unsaved entries?") {
+    fail Refusal {
+      message: "nothing was opened, and the entries are as they were",
+      is_declined: true,
+    }
+  }
+
+  @entries = opened
+  @stored = opened
   @history.record(@entries, Field.all)
   @show()
 }
