@@ -104,6 +104,26 @@ test "each note starts exactly at its limit" {
   expect render(beyond).contains("\nNote: {words}\n")
 }
 
+const short_path_note =
+  "Note: the path is too short for these antennas, so the received level is too high."
+
+fn first_note(entries: Entries) -> Text? {
+  render(entries).lines().first_where(line => line.starts_with("Note: "))
+}
+
+test "a path whose free-space loss is less than its antennas' gains gets the first note" {
+  short = Entries { ..example_hop, length: 0.014 }
+  expect budget.free_space_loss(short) == 80.48
+  expect first_note(short) == short_path_note
+  expect first_note(Entries { ..short, threshold: 200 }) == short_path_note
+  expect first_note(Entries { tx_gain: 38.5, rx_gain: 42, frequency: 18, length: 0.014 })
+    == short_path_note
+
+  expect not render(Entries { ..short, rx_gain: 41.98 }).contains(short_path_note)
+  expect budget.free_space_loss(Entries { ..short, length: 0.015 }) == 81.08
+  expect not render(Entries { ..short, length: 0.015 }).contains(short_path_note)
+}
+
 test "the rain note starts where the printed outage leaves its model" {
   last_within = Entries { ..example_hop, power: 22.07 }
   first_beyond = Entries { ..example_hop, power: 22.08 }
