@@ -108,7 +108,7 @@ fn verdict_line(entries: Entries) -> Text? {
 }
 
 // The ways in which a figure can be outside what its formula was made for.
-type Caution = no_margin | rain_extrapolated(RainLimit) | thin_margin
+type Caution = short_path | no_margin | rain_extrapolated(RainLimit) | thin_margin
 
 // The limits of ITU-R P.530's rain method.
 table RainLimit | words: Str {
@@ -120,6 +120,7 @@ table RainLimit | words: Str {
 
 fn Caution.words(self) -> Text {
   match self {
+    :short_path => "the path is too short for these antennas, so the received level is too high."
     :no_margin => "the hop has no fade margin, so it counts as down all year."
     :rain_extrapolated(limit) => {
       "the rain outage is extrapolated, since its model stops at {limit.words}."
@@ -129,6 +130,16 @@ fn Caution.words(self) -> Text {
 }
 
 fn cautions(entries: Entries) -> List<Caution> {
+  // A hop is never shown to receive more than it sent without a warning, ahead of any other.
+  claim if budget.received_level(entries) is some(level) and entries.power is some(sent) {
+    level <= sent or result.first() == :short_path
+  }
+
+  claim match (entries.tx_gain, entries.rx_gain, budget.free_space_loss(entries)) {
+    (some(tx), some(rx), some(loss)) if tx + rx > loss => result.first() == :short_path
+    else => not result.has(:short_path)
+  }
+
   claim result.has(:no_margin) == (budget.fade_margin(entries) is some(left) and left <= 0)
   claim result.has(:thin_margin)
     == (entries.roughness is not none
