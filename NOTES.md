@@ -2,7 +2,6 @@
 
 ## Open questions
 - **Are the constants right?** Those for rain, multipath and the air's absorption, and the tests' reference values, haven't been compared with the recommendations. Compare them before a real route depends on them.
-- **Should a path that is too short for its antennas get a note?** It gets none. Over 10 m at 18 GHz, README.md's antennas receive more power than was sent.
 - **Should a paste be guarded where there is no line editor?** Only the editor can tell a paste from typing. So with `hop | tee log`, or at a dumb terminal, pasted lines count as typed, and a refused or blank one still shifts the later answers. Guarding against that would change typing there too.
 - **Should a blank line hold back more than the next line?** It doesn't. Piping in `20`, a blank line, `rx-gain 42` and `0.5` takes 0.5 as the transmit gain, which is still being asked for.
 
@@ -32,7 +31,8 @@
 - A year is 365 days. Outages are rounded up to whole seconds, and the allowed outage and the availability are rounded down.
 - A hop whose fade margin is zero or less counts as down all year, from each cause.
 - Below 0.001 % of the year, where P.530's rain curve ends, the rain outage follows the curve's tangent. That errs toward more outage.
-- A note follows the results when the margin is under 15 dB, and when the rain outage is beyond its model: over 100 GHz, over 60 km, or outside 0.001 % to 1 % of the year. Each waits for the figure that it is about, and only one of the rain model's limits is named. A rain rate of 0 gets no note about rain, and a hop with no margin gets a note that says so in place of those about its outages.
+- When the two antenna gains add up to more than the printed free-space loss, the first note says that the path is too short. It waits only for those gains and that loss, and changes no figure.
+- A note also follows the results when the margin is under 15 dB, and when the rain outage is beyond its model: over 100 GHz, over 60 km, or outside 0.001 % to 1 % of the year. Each waits for the figure that it is about, and only one of the rain model's limits is named. A rain rate of 0 gets no note about rain, and a hop with no margin gets a note that says so in place of those about its outages.
 - A file's name is the rest of the line, with any spaces or quotes in it. A symbolic link is never saved over, and is only opened if it stays inside the working folder.
 - When an entry is being edited, Ctrl-C or a blank line leaves it as it was.
 - At a terminal, the lines of a paste are carried out in turn. If one is refused, the rest are skipped, and the worksheet says so. Lines that are joined with Alt-Enter count as a paste.

@@ -50,7 +50,7 @@ These are proved for all entries. Each says where its proof stops.
 
 **The results**
 - Each figure is in the row that has its label, and the verdict's line says MEETS or MISSES as the verdict does.
-- Each note applies just where NOTES.md says that it does.
+- Each note applies just where NOTES.md says that it does. A hop that would receive more power than it sent always has the note that its path is too short, ahead of any other.
 - Laying out those rows, the rest of the wording, and printing them after each change are only tested.
 
 **A typed line**

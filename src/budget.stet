@@ -37,6 +37,8 @@ pub fn path_loss(entries: Entries) -> Db? {
   (try free_space_loss(entries)) + (try air_absorption(entries))
 }
 
+pub fn antenna_gains(entries: Entries) -> Db? { (try entries.tx_gain) + (try entries.rx_gain) }
+
 pub fn received_level(entries: Entries) -> Db? {
   claim match (entries, path_loss(entries)) {
     (
@@ -54,7 +56,7 @@ pub fn received_level(entries: Entries) -> Db? {
     else => result is none
   }
 
-  gains = (try entries.tx_gain) + (try entries.rx_gain)
+  gains = try antenna_gains(entries)
   losses = (try entries.tx_feeder) + (try entries.rx_feeder) + (try entries.branching)
   (try entries.power) + gains - losses - (try path_loss(entries))
 }

@@ -151,6 +151,12 @@ fn cautions(entries: Entries) -> List<Caution> {
   }
 
   var found = List<Caution>()
+  if budget.antenna_gains(entries) is some(gains)
+      and budget.free_space_loss(entries) is some(loss)
+      and gains > loss {
+    found.push(:short_path)
+  }
+
   margin = budget.fade_margin(entries) else return found
   if budget.is_always_down(margin) {
     found.push(:no_margin)
