@@ -2,7 +2,7 @@
 
 ## Open questions
 - **Are the constants right?** Those for rain, multipath and the air's absorption, and the tests' reference values, haven't been compared with the recommendations. Compare them before a real route depends on them.
-- **Should a paste be guarded where there is no line editor?** Only the editor can tell a paste from typing. So with `hop | tee log`, or at a dumb terminal, pasted lines count as typed, and a refused or blank one still shifts the later answers. Guarding against that would change typing there too.
+- **Should a paste be guarded where there is no line editor?** Only the editor can tell a paste from typing. So with `hop | tee log`, or at a dumb terminal, pasted lines count as typed, and a refused or blank one still shifts the later answers. Nor does a declined `open` skip them. Guarding against that would change typing there too.
 - **Should a blank line hold back more than the next line?** It doesn't. Piping in `20`, a blank line, `rx-gain 42` and `0.5` takes 0.5 as the transmit gain, which is still being asked for.
 
 ## Rules that must always hold

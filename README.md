@@ -58,11 +58,11 @@ These are proved for all entries. Each says where its proof stops.
 - A line such as `power 23` is taken just when its number is in range and needs no rounding, and the entry then has exactly that value.
 - A refused line changes no entry, and adds nothing to the history file. If it was part of a paste, the rest of that paste is dropped. If the input isn't a terminal, no later line is carried out, unless it was a save that you declined.
 - A bare number is refused once it has been found to follow a blank line. Finding those lines in a pipe or a paste, and counting the lines, are only tested.
-- Choosing the next question, the line editor, telling a paste from typing, taking the unit off a value, and reading the value from a line in any other form are only tested. Whole sessions are compared with a plain model.
+- Choosing the next question, the line editor, telling a terminal from other input and a paste from typing, taking the unit off a value, and reading the value from a line in any other form are only tested. Whole sessions are compared with a plain model.
 
 **Saving and recalling**
 - A file is overwritten only after a question that names it has been answered y or yes. At a terminal, that relies on the prompt library's answer.
-- At a terminal, `open` replaces entries that differ from those last saved or opened only after its question has been answered yes, in the same way. It never asks otherwise, nor on an empty worksheet, nor about a report that it can't read. Without a yes, no entry changes and nothing is added to the history file. Telling a terminal from other input is only tested.
+- At a terminal, `open` replaces entries that differ from those last saved or opened only after its question has been answered yes, unless they are all blank. It asks at no other time, and never about a report that it can't read. If you decline, no entry changes and nothing is added to the history file.
 - A save succeeds only if the worksheet is finished and a file was written, and what it writes is the report of the present entries.
 - The number that is shown for an entry, and the line that the history keeps for it, read back as the same value.
 - These are only tested: that a valid save succeeds and goes to the file that was named, that a report opens with the values that were saved, that each entry is written to the history, that `recall` fills each blank with its newest value, that a report or a history that was cut short gives no wrong value, and that a crash or a failing disk leaves the old report or the new one.

@@ -123,7 +123,7 @@ fn Session.carry_out(edit self, command: Command) -> Outcome {
     last report_files.open(name) returned opened and name == typed and @entries == opened
   }
 
-  // At a terminal, entries that no report holds are only replaced after a yes.
+  // At a terminal, unsaved entries are only replaced after a yes.
   claim if succeeds and command is :open(_) and not old @dialog.is_script {
     old @entries == Entries {}
       or old @stored == old @entries
