@@ -1,9 +1,7 @@
 # Notes
 
 ## Open questions
-- **Are the constants right?** Those for rain, multipath and the air's absorption, and the tests' reference values, haven't been compared with the recommendations. Compare them before a real route depends on them.
-- **Should a paste be guarded where there is no line editor?** Only the editor can tell a paste from typing. So with `hop | tee log`, or at a dumb terminal, pasted lines count as typed, and a refused or blank one still shifts the later answers. Nor does a declined `open` skip them. Guarding against that would change typing there too.
-- **Should a blank line hold back more than the next line?** It doesn't. Piping in `20`, a blank line, `rx-gain 42` and `0.5` takes 0.5 as the transmit gain, which is still being asked for.
+- **Are the constants right?** Those for rain, multipath, diversity and the air's absorption, and the tests' reference values, haven't been compared with the recommendations. Compare them before a real route depends on them.
 
 ## Rules that must always hold
 1. The path loss is exactly the sum of the two rows above it. The received level is the transmit power plus the gains, minus the losses and all of that path loss, to the hundredth of a decibel.
@@ -15,9 +13,13 @@
 7. An entry that I recall, or open from a report, has exactly the value that I entered.
 8. A piped or pasted answer never lands in another entry because the line before it was refused or blank.
 9. At a terminal, `open` never replaces unsaved entries unless I said yes.
+10. Diversity never adds outage, never divides the multipath outage by more than 200, and never changes the received level, the fade margin or the rain outage.
+11. With or without diversity, more transmit power never adds outage, and rule 3 holds of the printed rain and multipath outages.
+12. A hop that I open, or recall on an empty worksheet, has exactly the diversity that it had when I left it.
 
 ## Other rules
-- No entry has a default, and an unfinished worksheet can't be saved.
+- No entry has a default, and a worksheet can't be saved until it has the twelve that are asked for.
+- The three diversity entries are `spacing`, `div-gain` and `separation`. Each is off until it is set, and `show` and the report list those that are on, in that order, after the twelve. Only these three take `off`, which reprints the results even if the entry was off already. While one is being edited, `off` by itself does the same.
 - A value with too many decimal places, outside the range that `help` gives, or in another unit is refused, and never rounded or converted.
 - The free-space loss and the air absorption are each rounded to the nearest hundredth of a decibel, and nothing else in the budget of decibels is rounded.
 - The air absorption is the length in km times the sum of oxygen and water, where f is in GHz:
@@ -27,19 +29,26 @@
   - Water: `(0.06575 + 3.6/((f-22.2)²+8.5) + 10.6/((f-183.3)²+9) + 8.9/((f-325.4)²+26.3)) × f² × 0.00075`
 - The rain rate is the one that is exceeded for 0.01 % of the year. Polarization is horizontal, which rain fades more, and P.530's C0 takes (log10(f/10))^0.8.
 - The roughness is Barnett-Vigants' terrain factor: 4 for water or very smooth ground, 1 for average ground and 0.25 for mountains. Its climate factor is 0.25, for a temperate inland path.
+- The diversity improvement is the sum of these parts, kept between 1 and 200 and rounded to the nearest hundredth, with a tie going up. Here f is in GHz, d is in km and M is the fade margin. With no fade margin it is 1.00.
+  - With a spacing: `0.0012 × f × spacing² × 10^((M + div-gain - rx-gain)/10) / d`. While `div-gain` is off, it counts as equal to `rx-gain`.
+  - With a separation: `0.08 × separation × 10^(M/10) / (f² × d)`
+- With a spacing or a separation, "Unprotected multipath" and "Diversity improvement" come just above the multipath outage, which is the first divided by the second, rounded up. The report's Method then says that diversity is by Vigants and doesn't help against rain.
 - Rain and multipath are independent: the combined outage is their sum, less the time in which both would happen at once.
 - A year is 365 days. Outages are rounded up to whole seconds, and the allowed outage and the availability are rounded down.
 - A hop whose fade margin is zero or less counts as down all year, from each cause.
 - Below 0.001 % of the year, where P.530's rain curve ends, the rain outage follows the curve's tangent. That errs toward more outage.
 - When the two antenna gains add up to more than the printed free-space loss, the first note says that the path is too short. It waits only for those gains and that loss, and changes no figure.
 - A note also follows the results when the margin is under 15 dB, and when the rain outage is beyond its model: over 100 GHz, over 60 km, or outside 0.001 % to 1 % of the year. Each waits for the figure that it is about, and only one of the rain model's limits is named. A rain rate of 0 gets no note about rain, and a hop with no margin gets a note that says so in place of those about its outages.
+- The notes about diversity come last. With its two rows and a fade margin above zero, one says that the improvement is extrapolated over 11 GHz, or else over a spacing of 15 m. Whenever `div-gain` is on and `spacing` is off, one says that it has no effect.
 - A file's name is the rest of the line, with any spaces or quotes in it. A symbolic link is never saved over, and is only opened if it stays inside the working folder.
 - When an entry is being edited, Ctrl-C or a blank line leaves it as it was.
 - At a terminal, the lines of a paste are carried out in turn. If one is refused, the rest are skipped, and the worksheet says so. Lines that are joined with Alt-Enter count as a paste.
 - Where the input isn't a terminal, the first refused line ends the run, and standard error then says `hop: stopped at line N`. Every line counts, from 1, even a blank one or the answer to a question. If an overwrite fails after a yes, N is the line of the `save`. A declined overwrite doesn't end the run.
 - In such input, or within one paste, a value without an entry's name is refused straight after a blank line, even one that answered an overwrite question. A line with only spaces is blank.
-- Opening a report reads its entries, which have to be in its first 64 KB, and works the results out again. Those entries go into the history, so that `recall` goes on from them.
-- Entries are unsaved unless they equal those last saved or opened in this session, so recalled ones are unsaved too. `open` asks about them only if the input is a terminal and the report is good. Anything but yes leaves the entries and the history as they were, and skips the rest of a paste.
+- Opening a report reads its entries, which have to be in its first 64 KB, and works the results out again. A diversity entry that it lacks is turned off. Those entries go into the history, so that `recall` goes on from them.
+- Entries are unsaved unless all fifteen equal those last saved or opened in this session, so recalled ones are unsaved too. `open` asks about them only if the input is a terminal and the report is good. Anything but yes leaves the entries and the history as they were, and skips the rest of a paste.
+- On a worksheet with none of the fifteen entries, `recall` also brings back the diversity entries as they stood, on or off, on the worksheet where an entry was last set, turned off or opened in an earlier session. On any other worksheet it leaves them alone. In a history from before diversity, they are off.
+- If `recall` brings diversity back in a session that has already turned an entry off, that hop goes into the history as an opened one does, so that the next session finds it as I left it.
 - Quitting doesn't ask about unsaved entries, since `recall` brings them back. Sessions that run at once share the history, and the last value entered wins.
 - If the history can't be read or written, the worksheet warns once and works without it.
 - The line editor needs a terminal for both input and output. Otherwise, as in `hop | tee log`, the questions are plain lines of the output, and Ctrl-C ends the program.

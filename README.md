@@ -36,6 +36,10 @@ Its last results are:
     Availability      99.99861  %
     MEETS the 99.995 % target, with 1,138 s a year to spare.
 
+The guard against misplaced answers has two limits:
+- Only the line editor can tell a paste from typing. So with `hop | tee log`, or at a dumb terminal, pasted lines count as typed: a refused or blank one still shifts the later answers, and a declined `open` doesn't skip them.
+- A blank line holds back only the next line. Piping in `20`, a blank line, `rx-gain 42` and `0.5` takes 0.5 as the transmit gain, which is still being asked for.
+
 Path loss is the free-space loss plus the air absorption. The absorption is an approximation for sea level, 15 °C and 7.5 g/m³ of water vapor. Rain follows ITU-R P.838-3 and P.530-17, and multipath follows Barnett-Vigants. NOTES.md lists what those assume. Entries are kept for later sessions in `hop/history`, under `$XDG_STATE_HOME` or else `~/.local/state`.
 
 ## What is proved, and what is tested
