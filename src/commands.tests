@@ -14,6 +14,10 @@ test "a value may have its own unit, but no other" {
   expect enter(Entries {}, :length, each("12.5", "12.5km", "12.5 KM")) == Entries { length: 12.5 }
   expect enter(Entries {}, :length, each("12.5 mi", "12.5 m", "km")) fails Refusal { .. }
   expect enter(Entries {}, :power, each("1 W", "1 dBW", "1 dB")) fails Refusal { .. }
+  expect enter(Entries {}, :spacing, each("12", "12m", "12 m")) == Entries { spacing: 12 }
+  expect enter(Entries {}, :spacing, each("12 ft", "12 mm", "12 km")) fails Refusal { .. }
+  expect enter(Entries {}, :separation, "296.5 MHz") == Entries { separation: 296.5 }
+  expect enter(Entries {}, :separation, each("3 GHz", "300 kHz")) fails Refusal { .. }
 }
 
 test "a refusal says what the entry takes" {
@@ -27,7 +31,7 @@ test "any line is either understood or refused" (line: Text, asked: Field?) {
   command = parse(line, asked) catch Refusal { .. } { return }
   if command is :enter(field, value) {
     entered = enter(Entries {}, field, value) catch Refusal { .. } { return }
-    expect entered.blanks() == Field.all.filter(other => other != field)
+    expect Field.all.filter(other => entered.number(other) is not none) == [field]
   }
 }
 

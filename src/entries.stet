@@ -1,23 +1,32 @@
 // The worksheet's entries: what each is called, and the values entered so far.
 import unicode
 import ./units { Availability, Db, Dbm, Gain, Gigahertz, Hundredths, Kilometers, Loss, Percent }
-import ./units { Quantity, RainRate, Roughness, Thousandths }
+import ./units { Quantity, RainRate, Roughness, Separation, Spacing, Thousandths }
 
-// The worksheet asks for the entries in this order.
-pub table Field | word: Str   | label: Str                  | quantity: Quantity {
-  power         | "power"     | "Transmit power"            | :level
-  tx_gain       | "tx-gain"   | "Transmit antenna gain"     | :gain
-  rx_gain       | "rx-gain"   | "Receive antenna gain"      | :gain
-  tx_feeder     | "tx-feeder" | "Transmit feeder loss"      | :loss
-  rx_feeder     | "rx-feeder" | "Receive feeder loss"       | :loss
-  branching     | "branching" | "Branching loss, both ends" | :loss
-  frequency     | "frequency" | "Frequency"                 | :frequency
-  length        | "length"    | "Path length"               | :length
-  threshold     | "threshold" | "Receiver threshold"        | :level
-  rain          | "rain"      | "Rain rate at 0.01 %"       | :rain_rate
-  roughness     | "roughness" | "Terrain roughness factor"  | :roughness
-  target        | "target"    | "Availability target"       | :availability
+// The worksheet lists the entries in this order, and asks for all but the diversity entries.
+pub table Field | word: Str    | label: Str                     | quantity: Quantity {
+  power         | "power"      | "Transmit power"               | :level
+  tx_gain       | "tx-gain"    | "Transmit antenna gain"        | :gain
+  rx_gain       | "rx-gain"    | "Receive antenna gain"         | :gain
+  tx_feeder     | "tx-feeder"  | "Transmit feeder loss"         | :loss
+  rx_feeder     | "rx-feeder"  | "Receive feeder loss"          | :loss
+  branching     | "branching"  | "Branching loss, both ends"    | :loss
+  frequency     | "frequency"  | "Frequency"                    | :frequency
+  length        | "length"     | "Path length"                  | :length
+  threshold     | "threshold"  | "Receiver threshold"           | :level
+  rain          | "rain"       | "Rain rate at 0.01 %"          | :rain_rate
+  roughness     | "roughness"  | "Terrain roughness factor"     | :roughness
+  target        | "target"     | "Availability target"          | :availability
+  spacing       | "spacing"    | "Diversity antenna spacing"    | :spacing
+  div_gain      | "div-gain"   | "Diversity antenna gain"       | :gain
+  separation    | "separation" | "Diversity channel separation" | :separation
 }
+
+// A diversity entry is optional, and is off until it's set.
+pub fn Field.is_diversity(self) -> Bool { self is :spacing | :div_gain | :separation }
+
+pub const needed_fields: List<Field> = Field.all.filter(field => not field.is_diversity())
+pub const diversity_fields: List<Field> = Field.all.filter(field => field.is_diversity())
 
 // An entry is none until it has been made. Nothing has a default, since a made-up figure could end
 // up in a report.
@@ -34,6 +43,9 @@ pub data Entries {
   rain: RainRate? = none,
   roughness: Roughness? = none,
   target: Availability? = none,
+  spacing: Spacing? = none,
+  div_gain: Gain? = none,
+  separation: Separation? = none,
 }
 
 // Returns these entries with one of them set to `number`. Returns none if that isn't a number, is
@@ -62,6 +74,9 @@ pub fn Entries.with_entry(self, field: Field, number: Str) -> Entries? {
     :rain => changed.rain = try RainRate.of(try Hundredths.read(number))
     :roughness => changed.roughness = try Roughness.of(try Hundredths.read(number))
     :target => changed.target = try Availability.of(try Percent.read(number))
+    :spacing => changed.spacing = try Spacing.of(try Hundredths.read(number))
+    :div_gain => changed.div_gain = try Gain.of(try Db.read(number))
+    :separation => changed.separation = try Separation.of(try Hundredths.read(number))
   }
 
   changed
@@ -77,6 +92,8 @@ pub spec fn Field.units_in(self, number: Str) -> Int? {
     :rain_rate => (Hundredths.read(number)?.units, 0, 100_000)
     :roughness => (Hundredths.read(number)?.units, 1, 10_000)
     :availability => (Percent.read(number)?.units, 0, 10_000_000)
+    :spacing => (Hundredths.read(number)?.units, 50, 3000)
+    :separation => (Hundredths.read(number)?.units, 100, 50_000)
   }
 
   if units is some(count) and lowest <= count <= highest { count } else { none }
@@ -91,7 +108,7 @@ pub spec fn Field.places(self) -> Int {
   match @quantity {
     :frequency | :length => 3
     :availability => 5
-    :level | :gain | :loss | :rain_rate | :roughness => 2
+    :level | :gain | :loss | :rain_rate | :roughness | :spacing | :separation => 2
   }
 }
 
@@ -121,6 +138,9 @@ pub spec fn Entries.units(self, field: Field) -> Int? {
     :rain => @rain?.units
     :roughness => @roughness?.units
     :target => @target?.units
+    :spacing => @spacing?.units
+    :div_gain => @div_gain?.units
+    :separation => @separation?.units
   }
 }
 
@@ -152,15 +172,24 @@ pub fn Entries.number(self, field: Field) -> Text? {
     :rain => "{try @rain}"
     :roughness => "{try @roughness}"
     :target => "{try @target}"
+    :spacing => "{try @spacing}"
+    :div_gain => "{try @div_gain}"
+    :separation => "{try @separation}"
   }
 }
 
-pub fn Entries.blanks(self) -> List<Field> { Field.all.filter(field => @number(field) is none) }
+// The entries that the worksheet still needs.
+pub fn Entries.blanks(self) -> List<Field> { needed_fields.filter(field => @number(field) is none) }
 
-// Returns a row for each entry: its label, the word that changes it, its value and its unit.
+// Every entry but the diversity entries that are off.
+pub fn Entries.listed(self) -> List<Field> {
+  Field.all.filter(field => not field.is_diversity() or @number(field) is not none)
+}
+
+// Returns a row for each listed entry: its label, the word that changes it, its value and its unit.
 pub fn Entries.render(self) -> Text {
   var rows = List<List<Text>>()
-  for field in Field.all {
+  for field in @listed() {
     rows.push([field.label, field.word, @number(field) else "-", field.quantity.unit])
   }
 

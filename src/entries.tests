@@ -32,7 +32,19 @@ test "an entry reads back as the same value" (entries: Entries) {
   expect copied == entries
 }
 
-test "the blanks are the entries that haven't been made, in order" {
-  expect Entries {}.blanks() == Field.all
+test "the blanks are those of the twelve needed entries that haven't been made, in order" {
+  expect Entries {}.blanks() == Field.all[..12]
   expect Entries { power: 20, rx_gain: 38 }.blanks()[..2] == [:tx_gain, :tx_feeder]
+}
+
+test "the diversity entries that are on are listed, in order, after the twelve" {
+  expect Entries {}.render().lines().size == 12
+  expect Entries { div_gain: 36 }.listed() == Field.all[..12] + [:div_gain]
+  expect Entries { separation: 296.5, div_gain: 36, spacing: 12 }.render().ends_with("""
+    Availability target           target           -  %
+    Diversity antenna spacing     spacing      12.00  m
+    Diversity antenna gain        div-gain     36.00  dBi
+    Diversity channel separation  separation  296.50  MHz
+
+    """)
 }

@@ -7,14 +7,15 @@ import server/scenarios {
 import server/scenarios {
   power_loss, run_command, set_disk_fault, start_command, wait_for, write_file,
 }
-import ./entries { Entries, Field }
-import ./examples { example_hop }
+import ./entries { Entries, Field, needed_fields }
+import ./examples { example_hop, long_hop }
 import ./report
 import ./results
 import ./session_model { Hop, Sitting, Step }
 
 // The example hop's entries, in the order that they are asked for.
 const answers = "20\n38.5\n42\n0.5\n0.75\n1.5\n18\n10\n-75\n32\n1\n99.995\n"
+const long_answers = "30\n39\n39\n2\n2\n3\n6.175\n50\n-70\n42\n4\n99.999\n"
 
 const history_file = "state/hop/history"
 
@@ -623,7 +624,7 @@ test "whatever is wrong with a column of answers, each lands in its own entry or
   has_carriage_returns: Bool,
 ) with scenarios {
   var column = "", kept = "", is_sound = true
-  for field in Field.all {
+  for field in needed_fields {
     number = example_hop.number(field) else panic("the example is finished")
     column.add(flaws.get(field)?.line else number)
     column.add(if has_carriage_returns { "\r\n" } else { "\n" })
@@ -684,6 +685,8 @@ test "open asks just when the entries aren't those last saved or opened" with sc
     (lines, is_asked) = each(
       ("", false),
       ("20\n", true),
+      ("div-gain 36\n", true),
+      ("open old.txt\nseparation 30\n", true),
       ("recall\n", true),
       ("open old.txt\n", false),
       ("open old.txt\npower 23\n", true),
@@ -695,6 +698,21 @@ test "open asks just when the entries aren't those last saved or opened" with sc
     )
     printed = type_at_terminal(lines + "open old.txt\n").stdout
     expect printed.ends_with("{replace_question}\n") == is_asked
+  })
+}
+
+test "diversity counts as unsaved, and open replaces it with the report's" with scenarios {
+  with_tool(() => {
+    app = start_at_terminal()
+    press(app, paste(long_answers + "save plain.txt\nspacing 12\n"), "hop>")
+    press(app, "open plain.txt\r", replace_question)
+    press(app, "n\r", "hop>")
+    press(app, "save div.txt\r", "Saved div.txt.\nhop>")
+    press(app, "open plain.txt\r", "{results.render(long_hop)}\nhop>")
+    press(app, "spacing\r", "Diversity antenna spacing (m)>")
+    press(app, "open div.txt\r", "{results.render(Entries { ..long_hop, spacing: 12 })}\nhop>")
+    press(app, "spacing\r", "Diversity antenna spacing (m)> 12.00")
+    expect read_file("plain.txt") == report.render(long_hop)
   })
 }
 

@@ -1,7 +1,7 @@
 // The plain report of a finished worksheet. It is also the saved worksheet, since its entries can
 // be read back.
 import ./commands { Refusal }
-import ./entries { Entries, Field }
+import ./entries { Entries, Field, diversity_fields, needed_fields }
 import ./results
 
 const title = "HOP BUDGET WORKSHEET"
@@ -34,15 +34,24 @@ pub fn parse(text: Str) -> Entries {
   }
 
   var entries = Entries {}
-  for index, field in Field.all {
+  for index, field in needed_fields {
     row = lines.get(2 + index) else fail Refusal { message: "it ends in the middle of its entries" }
     value = value_in(row, field)
       else fail Refusal { message: "its line for {field.word} is missing or out of place" }
     entries = commands.enter(entries, field, value)
   }
 
+  // A diversity entry has a row only if it's on.
+  var next = 2 + needed_fields.size
+  for field in diversity_fields {
+    row = lines.get(next) else break
+    value = value_in(row, field) else continue
+    entries = commands.enter(entries, field, value)
+    next += 1
+  }
+
   // Without this, a report that was cut short in its last number would be read as another number.
-  if lines.get(2 + Field.all.size) != results_heading {
+  if lines.get(next) != results_heading {
     fail Refusal { message: "its entries aren't followed by its results" }
   }
 

@@ -93,10 +93,24 @@ test "a damaged report is refused" {
   expect parse(render(example_hop).replace(before, after)) fails Refusal { .. }
 }
 
+const diverse_hop = Entries { ..example_hop, spacing: 12.25, div_gain: 36.75, separation: 296.5 }
+
+test "a report with a damaged diversity entry is refused, and never opened without it" {
+  (before, after) = each(
+    ("12.25", "31"),
+    ("12.25  m", "12.25  ft"),
+    ("div-gain", "rx-gain"),
+    ("Diversity channel", "Channel"),
+    ("Results", "Diversity antenna spacing spacing 10 m\nResults"),
+  )
+  expect parse(render(diverse_hop).replace(before, after)) fails Refusal { .. }
+}
+
 test "a report that was cut short never gives other values" {
-  whole = render(example_hop)
+  hop = each(example_hop, diverse_hop)
+  whole = render(hop)
   for size in 0..whole.size {
     opened = parse(whole.bytes[..size].utf8_lossy()) catch Refusal { .. } { continue }
-    expect opened == example_hop
+    expect opened == hop
   }
 }

@@ -20,7 +20,7 @@ pub fn save(entries: Entries, name: Str, edit user: Dialog) {
 
   // An unfinished worksheet isn't saved.
   claim if succeeds {
-    every field: Field { entries.units(field) is not none }
+    every field: Field { field.is_diversity() or entries.units(field) is not none }
   }
 
   // The question that allows an overwrite names that file, and is only asked if the name is taken.

@@ -7,9 +7,12 @@ import ./examples { example_hop }
 import ./report
 import ./results
 
-// Each entry is blank, or has the value that it has in one of two hops.
+// Each entry is blank, or has the value that it has in one of two hops. The last three are
+// optional.
 pub type Hop = example | other
-type Sheet = [Hop?; 12]
+type Sheet = [Hop?; 15]
+
+const first_hop = Entries { ..example_hop, spacing: 12, div_gain: 36, separation: 296.5 }
 
 const other_hop = Entries {
   power: -3.07,
@@ -24,9 +27,12 @@ const other_hop = Entries {
   rain: 63.25,
   roughness: 4,
   target: 99.99901,
+  spacing: 15.01,
+  div_gain: -4.25,
+  separation: 29.65,
 }
 
-// In the order that they are asked for.
+// In the order that they are listed.
 const rows: List<Row> = [
   row("power", "Transmit power", "dBm", "20.00", "-3.07"),
   row("tx-gain", "Transmit antenna gain", "dBi", "38.50", "44.01"),
@@ -40,6 +46,9 @@ const rows: List<Row> = [
   row("rain", "Rain rate at 0.01 %", "mm/h", "32.00", "63.25"),
   row("roughness", "Terrain roughness factor", "", "1.00", "4.00"),
   row("target", "Availability target", "%", "99.99500", "99.99901"),
+  row("spacing", "Diversity antenna spacing", "m", "12.00", "15.01"),
+  row("div-gain", "Diversity antenna gain", "dBi", "36.00", "-4.25"),
+  row("separation", "Diversity channel separation", "MHz", "296.50", "29.65"),
 ]
 
 data Row { word: Text, label: Text, unit: Text, numbers: List<Text> }
@@ -51,7 +60,7 @@ fn row(word: Str, label: Str, unit: Str, example: Str, other: Str) -> Row {
 fn hop_at(sheet: Sheet, field: Field) -> Entries {
   match sheet[Int(field)] {
     none => Entries {}
-    some(:example) => example_hop
+    some(:example) => first_hop
     some(:other) => other_hop
   }
 }
@@ -70,6 +79,9 @@ fn entries_of(sheet: Sheet) -> Entries {
     rain: hop_at(sheet, :rain).rain,
     roughness: hop_at(sheet, :roughness).roughness,
     target: hop_at(sheet, :target).target,
+    spacing: hop_at(sheet, :spacing).spacing,
+    div_gain: hop_at(sheet, :div_gain).div_gain,
+    separation: hop_at(sheet, :separation).separation,
   }
 }
 
@@ -90,7 +102,7 @@ pub type Step =
   | open(File, is_yes: Bool)
 
 // What outlasts a session.
-pub data Disk { last_entered: Sheet = [none; 12], reports: Map<File, Sheet> = Map() }
+pub data Disk { last_entered: Sheet = [none; 15], reports: Map<File, Sheet> = Map() }
 
 pub fn Disk.report(self, file: File) -> Text? { report.render(entries_of(try @reports.get(file))) }
 
@@ -99,7 +111,7 @@ pub data Sitting {
   is_script: Bool,
   disk: Disk,
   earlier: Sheet,
-  sheet: Sheet = [none; 12],
+  sheet: Sheet = [none; 15],
   stored: Sheet? = none,
   editing: Int? = none,
   typed: Text = "",
@@ -137,7 +149,7 @@ pub fn Sitting.of(disk: Disk, steps: [Step], is_script: Bool) -> Sitting {
 
 fn Sitting.print(edit self, line: Str) { @printed.add("{line}\n") }
 fn Sitting.type_line(edit self, line: Str) { @typed.add("{line}\n") }
-fn Sitting.asked(self) -> Int? { @editing else @sheet.find_where(hop => hop is none) }
+fn Sitting.asked(self) -> Int? { @editing else @sheet[..12].find_where(hop => hop is none) }
 
 fn Sitting.ask(edit self) {
   asked = rows[@asked() else return]
@@ -201,7 +213,7 @@ fn Sitting.set(edit self, at: Int, hop: Hop) {
 
 fn Sitting.saves(edit self, file: File, is_yes: Bool) -> Bool {
   @type_line("save {file.name}")
-  if @sheet.any(hop => hop is none) { return false }
+  if @sheet[..12].any(hop => hop is none) { return false }
   if @disk.reports.has(file) {
     @reply("{file.name} exists. Overwrite it?", is_yes)
     if not is_yes { return false }

@@ -14,6 +14,8 @@ pub type Kilometers = Thousandths where 0.001 <= it <= 1000
 pub type RainRate = Hundredths where 0 <= it <= 1000
 pub type Roughness = Hundredths where 0.01 <= it <= 100
 pub type Availability = Percent where 0 <= it <= 100
+pub type Spacing = Hundredths where 0.5 <= it <= 30
+pub type Separation = Hundredths where 1 <= it <= 500
 
 // How each of those is described to the user.
 pub table Quantity | unit: Str | lowest: Str | highest: Str | step: Str {
@@ -25,6 +27,8 @@ pub table Quantity | unit: Str | lowest: Str | highest: Str | step: Str {
   rain_rate        | "mm/h"    | "0"         | "1000"       | "0.01"
   roughness        | ""        | "0.01"      | "100"        | "0.01"
   availability     | "%"       | "0"         | "100"        | "0.00001"
+  spacing          | "m"       | "0.5"       | "30"         | "0.01"
+  separation       | "MHz"     | "1"         | "500"        | "0.01"
 }
 
 pub fn Quantity.with_unit(self, number: Str) -> Text {
