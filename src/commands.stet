@@ -5,6 +5,7 @@ import ./entries { Entries, Field, is_trimmed }
 pub type Command =
   | nothing
   | enter(Field, value: Text)
+  | turn_off(Field)
   | change(Field)
   | show
   | recall
@@ -17,7 +18,7 @@ pub type Command =
 // with the line, but the user didn't say yes to its question.
 pub data Refusal { message: Text, is_declined: Bool = false }
 
-// `asked` is the entry that a number by itself answers, if the worksheet is asking for one.
+// `asked` is the entry that a value by itself answers, if the worksheet is asking for one.
 // `follows_blank` is true if the line before this one, in a script or a paste, was blank.
 pub fn parse(line: Str, asked: Field?, follows_blank: Bool = false) -> Command {
   // A line only sets the entry that it names, or the one that is being asked for.
@@ -25,13 +26,26 @@ pub fn parse(line: Str, asked: Field?, follows_blank: Bool = false) -> Command {
     if is_bare_number(line.trim()) { asked == field } else { begins_with(line, field.word) }
   }
 
-  // The blank line may stand for an answer, so nobody can tell which entry this number is for.
-  claim if follows_blank and is_bare_number(line.trim()) { fails }
+  // The same goes for turning one off, and only a diversity entry can be.
+  claim if succeeds and result is :turn_off(field) {
+    field is :spacing | :div_gain | :separation
+      and if says_off(line.trim().bytes) { asked == field } else { begins_with(line, field.word) }
+  }
 
-  // An entry's name, a space and a value always set that entry to that value.
+  // The blank line may stand for an answer, so nobody can tell which entry this value is for.
+  claim if follows_blank and is_bare_number(line.trim()) { fails }
+  claim if follows_blank and succeeds and result is :turn_off(field) {
+    begins_with(line, field.word)
+  }
+
+  // An entry's name, a space and a value always set that entry to that value, or turn it off.
   claim every field: Field {
     if value_after(field.word, line) is some(typed) {
-      succeeds and result is :enter(named, value) and named == field and value.bytes == typed
+      if field is :spacing | :div_gain | :separation and says_off(typed) {
+        succeeds and result is :turn_off(named) and named == field
+      } else {
+        succeeds and result is :enter(named, value) and named == field and value.bytes == typed
+      }
     }
   }
 
@@ -41,7 +55,7 @@ pub fn parse(line: Str, asked: Field?, follows_blank: Bool = false) -> Command {
 
   typed = line.trim()
   if typed.is_empty() { return :nothing }
-  if is_bare_number(typed) {
+  if is_answer(typed, asked) {
     if follows_blank {
       fail Refusal {
         message: "\"{typed}\" comes straight after a blank line, so it needs its entry's name",
@@ -49,14 +63,14 @@ pub fn parse(line: Str, asked: Field?, follows_blank: Bool = false) -> Command {
     }
 
     field = asked else fail Refusal { message: "say which entry to change, as in: power 23" }
-    return :enter(field, typed)
+    return give(field, typed)
   }
 
   word_end = typed.find_in(spaces) else typed.size
   word = typed[..word_end].lower_ascii()
   rest = typed[word_end..].trim()
   if Field.all.first_where(field => field.word == word) is some(field) {
-    return if rest.is_empty() { :change(field) } else { :enter(field, rest) }
+    return if rest.is_empty() { :change(field) } else { give(field, rest) }
   }
 
   match (word[..], rest) {
@@ -73,6 +87,16 @@ pub fn parse(line: Str, asked: Field?, follows_blank: Bool = false) -> Command {
   }
 }
 
+fn give(field: Field, value: Str) -> Command {
+  if turns_off(field, value) { :turn_off(field) } else { :enter(field, value) }
+}
+
+fn turns_off(field: Field, value: Str) -> Bool {
+  field.is_diversity() and value.lower_ascii() == "off"
+}
+
+spec fn says_off(value: [u8]) -> Bool { value.lower_ascii() == "off".bytes }
+
 spec fn begins_with(line: Str, word: Str) -> Bool {
   typed = line.trim()
   word.size <= typed.size and typed.bytes[..word.size].lower_ascii() == word.bytes
@@ -88,7 +112,12 @@ spec fn value_after(word: Str, line: Str) -> [u8]? {
 // Returns the line in a form that means the same whatever is being asked.
 pub fn spell_out(line: Str, asked: Field?) -> Text {
   typed = line.trim()
-  if is_bare_number(typed) and asked is some(field) { "{field.word} {typed}" } else { typed }
+  if is_answer(typed, asked) and asked is some(field) { "{field.word} {typed}" } else { typed }
+}
+
+// Whether this is a value without an entry's name.
+fn is_answer(typed: Str, asked: Field?) -> Bool {
+  is_bare_number(typed) or asked is some(field) and turns_off(field, typed)
 }
 
 fn is_bare_number(typed: Str) -> Bool { typed.get(0) is some('0'..='9' | '+' | '-' | '.') }
@@ -116,6 +145,7 @@ const usage: List<List<Text>> = [
   ["23", "answer the question that is being asked"],
   ["power 23", "set or change any entry, at any time"],
   ["power", "edit an entry's present value"],
+  ["spacing off", "turn off spacing, div-gain or separation"],
   ["show", "print the entries and the results"],
   ["recall", "fill the blank entries with the values last used in earlier sessions"],
   ["save FILE", "save the finished worksheet as a plain report"],

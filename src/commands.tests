@@ -5,6 +5,21 @@ test "a number answers the question, and a name chooses the entry" {
   expect parse("  ", :power) == :nothing
 }
 
+test "a diversity entry takes off, by name or while it's being edited" {
+  field: Field = each(:spacing, :div_gain, :separation)
+  expect parse("{field.word} {each("off", "OFF")}", :power) == :turn_off(field)
+  expect parse(" off ", field) == :turn_off(field)
+  expect parse(spell_out("off", field), none) == :turn_off(field)
+  expect parse("off", field, follows_blank: true) fails Refusal { .. }
+}
+
+test "no other entry takes off" {
+  field = each(Field.all[..12])
+  expect parse("{field.word} off", :spacing) == :enter(field, "off")
+  expect enter(Entries {}, field, "off") fails Refusal { .. }
+  expect parse("off", each(some(field), none)) fails Refusal { .. }
+}
+
 test "a line that could mean several things is refused" {
   expect parse("23", none) fails Refusal { .. }
   expect parse(each("gain 3", "show all", "power=3", "é"), :power) fails Refusal { .. }

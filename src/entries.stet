@@ -82,6 +82,18 @@ pub fn Entries.with_entry(self, field: Field, number: Str) -> Entries? {
   changed
 }
 
+// Returns these entries with a diversity entry turned off.
+pub fn Entries.without(self, field: Field) -> Entries {
+  require field.is_diversity()
+  claim result.units(field) is none and result.differs_only_in(field, self)
+
+  match field {
+    :spacing => Entries { ..self, spacing: none }
+    :div_gain => Entries { ..self, div_gain: none }
+    else => Entries { ..self, separation: none }
+  }
+}
+
 // The value that a number gives this entry, as a count of its smallest step, if it's in range.
 pub spec fn Field.units_in(self, number: Str) -> Int? {
   (units, lowest, highest) = match @quantity {

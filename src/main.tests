@@ -111,6 +111,31 @@ test "a script stops at a refused answer, or at one that follows a blank line" w
   })
 }
 
+test "a diversity entry is refused as any other is, and no other can be turned off" with scenarios {
+  with_tool(() => {
+    line = each("spacing 0", "spacing 30.01", "spacing 12 ft", "separation 0.3 GHz", "power off")
+    lines = long_answers + "spacing 10\n{line}\nshow\n"
+    piped = type_lines(lines)
+    expect piped.exit_code == 1 and piped.stderr.ends_with("\"\nhop: stopped at line 14\n")
+
+    hop = Entries { ..long_hop, spacing: 10 }
+    expect type_at_terminal(lines).stdout.ends_with("{hop.render()}\n{results.render(hop)}\n")
+  })
+}
+
+test "turning an entry off reprints the results, even if it was off already" with scenarios {
+  with_tool(() => {
+    (lines, was) = each(
+      ("spacing off\n", ""),
+      ("spacing 12\nspacing off\n", " (was 12.00)"),
+      ("spacing 12\nspacing\noff\n", " (was 12.00)"),
+    )
+    run = type_lines(long_answers + lines)
+    expect run.exit_code == 0
+    expect run.stdout.ends_with("Diversity antenna spacing: off{was}\n{results.render(long_hop)}\n")
+  })
+}
+
 test "a blank line before a named entry or a command is harmless" with scenarios {
   with_tool(() => {
     run = type_lines("power 20\n\ntx-gain 38.5\n42\n\nshow\n\n")

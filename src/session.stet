@@ -68,6 +68,13 @@ fn Session.take_line(edit self, line: Line, asked: Field?) -> Outcome {
     }
   }
 
+  // A diversity entry can always be turned off.
+  claim if commands.parse(line.text, asked, line.follows_blank) returns command {
+    if command is :turn_off(field) {
+      succeeds and result is :done and @entries.units(field) is none
+    }
+  }
+
   // A line that isn't carried out changes no entry, and nothing that later sessions would recall.
   claim if fails or result is :declined | :refused {
     @entries == old @entries and @editing == old @editing and History.record never called
@@ -94,7 +101,7 @@ fn Session.take_line(edit self, line: Line, asked: Field?) -> Outcome {
 
 spec fn may_change(command: Command, before: Entries, after: Entries) -> Bool {
   match command {
-    :enter(field, _) => after.differs_only_in(field, before)
+    :enter(field, _) | :turn_off(field) => after.differs_only_in(field, before)
     :recall => after.keeps_all_of(before)
     :open(_) => true
     :nothing | :change(_) | :show | :save(_) | :help | :quit => after == before
@@ -149,7 +156,8 @@ fn Session.carry_out(edit self, command: Command) -> Outcome {
 
   match command {
     :nothing | :change(_) => {}
-    :enter(field, value) => @enter(field, value)
+    :enter(field, value) => @change(field, commands.enter(@entries, field, value))
+    :turn_off(field) => @change(field, @entries.without(field))
     :show => @show()
     :recall => @recall()
     :save(name) => @save(name)
@@ -163,14 +171,15 @@ fn Session.carry_out(edit self, command: Command) -> Outcome {
   :done
 }
 
-fn Session.enter(edit self, field: Field, value: Str) {
+// `changed` is the entries with this field set or turned off.
+fn Session.change(edit self, field: Field, changed: Entries) {
   before = @entries.number(field)
-  @entries = commands.enter(@entries, field, value)
+  @entries = changed
   @history.record(@entries, [field])
 
-  number = @entries.number(field) else panic("it has just been entered")
+  now = @entries.number(field).map(number => field.quantity.with_unit(number)) else "off"
   was = if before is some(earlier) { " (was {earlier})" } else { "" }
-  Console.print("{field.label}: {field.quantity.with_unit(number)}{was}")
+  Console.print("{field.label}: {now}{was}")
   @print_results()
 }
 

@@ -90,6 +90,7 @@ pub type File = ridge | valley
 // `save` and `open` only type their answer if they will be asked for one.
 pub type Step =
   | set(Field, Hop)
+  | off(Field)
   | answer(Hop)
   | name(Field)
   | blank
@@ -163,6 +164,11 @@ fn Sitting.accepts(edit self, step: Step) -> Bool {
       @type_line("{named.word} {named.numbers[Int(hop)]} {named.unit}")
       @set(Int(field), hop)
     }
+    :off(field) => {
+      @type_line("{rows[Int(field)].word} off")
+      if Int(field) < 12 { return false }
+      @set(Int(field), none)
+    }
     :answer(hop) => {
       follows_blank = @typed.lines().last() == ""
       @type_line(rows[@asked() else 0].numbers[Int(hop)])
@@ -201,9 +207,9 @@ fn Sitting.accepts(edit self, step: Step) -> Bool {
   true
 }
 
-fn Sitting.set(edit self, at: Int, hop: Hop) {
+fn Sitting.set(edit self, at: Int, hop: Hop?) {
   changed = rows[at]
-  value = "{changed.numbers[Int(hop)]} {changed.unit}"
+  value = if hop is some(chosen) { "{changed.numbers[Int(chosen)]} {changed.unit}" } else { "off" }
   was = if @sheet[at] is some(before) { " (was {changed.numbers[Int(before)]})" } else { "" }
   @sheet[at] = hop
   @disk.last_entered[at] = hop
