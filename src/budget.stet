@@ -1,6 +1,6 @@
 // The figures that follow from the entries. Each is none until the entries that it needs are made.
 import ./entries { Entries }
-import ./outage { Seconds, Verdict }
+import ./outage { Improvement, Seconds, Verdict }
 import ./propagation
 import ./units { Db, Dbm }
 
@@ -97,7 +97,7 @@ pub fn rain_outage(entries: Entries) -> Seconds? {
   outage.from_fraction_of_year(fraction)
 }
 
-pub fn multipath_outage(entries: Entries) -> Seconds? {
+pub fn unprotected_multipath(entries: Entries) -> Seconds? {
   claim (result is none) == (fade_margin(entries) is none or entries.roughness is none)
   claim if result is some(down) and fade_margin(entries) is some(left) and left <= 0 {
     down == 31_536_000
@@ -111,6 +111,55 @@ pub fn multipath_outage(entries: Entries) -> Seconds? {
   kilometers = F64(try entries.length)
   fraction = propagation.multipath_fraction(gigahertz, kilometers, roughness, F64(margin))
   outage.from_fraction_of_year(fraction)
+}
+
+// A div-gain by itself is no second antenna.
+pub fn has_diversity(entries: Entries) -> Bool {
+  entries.spacing is not none or entries.separation is not none
+}
+
+// This waits for the multipath outage that it divides.
+pub fn diversity_improvement(entries: Entries) -> Improvement? {
+  claim (result is none)
+    == (fade_margin(entries) is none
+      or entries.roughness is none
+      or entries.spacing is none and entries.separation is none)
+  claim if result is some(times) and fade_margin(entries) is some(left) and left <= 0 { times == 1 }
+
+  if not has_diversity(entries) or entries.roughness is none { return none }
+  margin = try fade_margin(entries)
+  if is_always_down(margin) { return 1 }
+
+  gigahertz = F64(try entries.frequency)
+  kilometers = F64(try entries.length)
+  var sum = 0.0
+  if entries.spacing is some(spacing) {
+    rx_gain = try entries.rx_gain
+    second_margin = margin + (entries.div_gain else rx_gain) - rx_gain
+    sum += propagation.space_improvement(gigahertz, kilometers, F64(spacing), F64(second_margin))
+  }
+
+  if entries.separation is some(separation) {
+    sum += propagation.frequency_improvement(gigahertz, kilometers, F64(separation), F64(margin))
+  }
+
+  outage.to_improvement(sum)
+}
+
+pub fn multipath_outage(entries: Entries) -> Seconds? {
+  claim (result is none) == (fade_margin(entries) is none or entries.roughness is none)
+  claim if result is some(down) and fade_margin(entries) is some(left) and left <= 0 {
+    down == 31_536_000
+  }
+
+  claim match (unprotected_multipath(entries), diversity_improvement(entries)) {
+    (some(unprotected), some(times)) => result == outage.protect(unprotected, times)
+    (unprotected, _) => result == unprotected
+  }
+
+  unprotected = try unprotected_multipath(entries)
+  improvement = diversity_improvement(entries) else return unprotected
+  outage.protect(unprotected, improvement)
 }
 
 pub fn combined_outage(entries: Entries) -> Seconds? {
@@ -145,4 +194,22 @@ pub fn verdict(entries: Entries) -> Verdict? {
   }
 
   outage.judge(try combined_outage(entries), try entries.target)
+}
+
+// Compares a hop with the same hop with no diversity.
+pub proof fn diversity_only_cuts_multipath(hop: Entries) {
+  spec plain = Entries { ..hop, spacing: none, div_gain: none, separation: none }
+  claim received_level(hop) == received_level(plain)
+  claim fade_margin(hop) == fade_margin(plain)
+  claim rain_outage(hop) == rain_outage(plain)
+  claim unprotected_multipath(hop) == multipath_outage(plain)
+
+  // It never adds outage, and never divides the multipath outage by more than 200.
+  claim if multipath_outage(plain) is some(before) {
+    multipath_outage(hop) is some(after) and after <= before <= 200 * after
+  }
+
+  claim if combined_outage(plain) is some(before) {
+    combined_outage(hop) is some(after) and after <= before
+  }
 }

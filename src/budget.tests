@@ -1,6 +1,7 @@
-import ./examples { example_hop }
-import ./radio_model { RainPath }
-import ./units { Gain, Gigahertz, Kilometers, RainRate, Roughness, Thousandths }
+import ./examples { example_hop, long_hop }
+import ./radio_model { Diversity, RainPath }
+import ./units { Gain, Gigahertz, Kilometers, RainRate, Roughness, Separation, Spacing }
+import ./units { Thousandths }
 
 test "a hop's budget, worked by hand" {
   expect free_space_loss(example_hop) == 137.55
@@ -77,6 +78,9 @@ test "every corner of the entries' ranges has a verdict" {
     length: each(0.001, 60, 100, 1000),
     rain: each(0, 0.01, 1000),
     roughness: each(0.01, 100),
+    spacing: each(none, 30),
+    div_gain: each(-200, 200),
+    separation: each(none, 500),
   }
 
   widest = Entries { ..corner, power: 200, tx_gain: 200, rx_gain: 200, threshold: -200 }
@@ -94,10 +98,13 @@ test "more power never adds outage" (
   length: Kilometers,
   rain: RainRate,
   roughness: Roughness,
+  spacing: Spacing?,
+  div_gain: Gain?,
+  separation: Separation?,
 ) {
   // Only the larger gain gives a margin on many of the generated paths.
   tx_gain: Gain = each(38.5, 200)
-  var worst_rain = outage.year, worst_multipath = outage.year
+  var worst_rain = outage.year, worst_multipath = outage.year, worst_diverse = outage.year
   for power in -100..=200 by 3 {
     hop = Entries { ..example_hop, frequency, length, rain, roughness, tx_gain, power: Dbm(power) }
     by_rain = rain_outage(hop) else panic("the worksheet is finished")
@@ -105,6 +112,28 @@ test "more power never adds outage" (
     expect by_rain <= worst_rain and by_multipath <= worst_multipath
     worst_rain = by_rain
     worst_multipath = by_multipath
+
+    diverse = multipath_outage(Entries { ..hop, spacing, div_gain, separation })
+      else panic("the worksheet is finished")
+    expect diverse <= worst_diverse
+    worst_diverse = diverse
+  }
+}
+
+test "with any diversity, more power never adds outage, even a hundredth at a time" (
+  spacing: Spacing?,
+  div_gain: Gain?,
+  separation: Separation?,
+) {
+  // This goes from no margin, past where the outage drops below a year, to a 48 dB margin.
+  var worst_multipath = outage.year, worst_combined = outage.year
+  for hundredths in 0..5000 {
+    hop = Entries { ..long_hop, spacing, div_gain, separation, power: Dbm(Db.units(hundredths)) }
+    by_multipath = multipath_outage(hop) else panic("the worksheet is finished")
+    combined = combined_outage(hop) else panic("the worksheet is finished")
+    expect by_multipath <= worst_multipath and combined <= worst_combined
+    worst_multipath = by_multipath
+    worst_combined = combined
   }
 }
 
@@ -122,7 +151,9 @@ fn path_of(
 // Returns the hop with its power, gains and threshold set so that it has this fade margin. Returns
 // none if the air takes more than they can make up.
 fn with_margin(hop: Entries, margin: Margin) -> Entries? {
-  needed = (path_loss(hop) else panic("the path is entered")) + 2.75 + margin
+  Entries { tx_feeder: some(tx), rx_feeder: some(rx), branching: some(branching), .. } =
+    hop else panic("the losses are entered")
+  needed = (path_loss(hop) else panic("the path is entered")) + tx + rx + branching + margin
   power = Dbm(min(needed, 200))
   tx_gain = Gain(min(needed - power, 200))
   rx_gain = Gain(min(needed - power - tx_gain, 200))
@@ -214,5 +245,81 @@ test "the figures match a plain model, for likely paths" {
         for margin in margins { expect_the_model(frequency, length, rain, roughness, margin) }
       }
     }
+  }
+}
+
+test "the long hop's outages with each kind of diversity" {
+  cases: List<(Entries, Improvement, Seconds)> = [
+    (Entries { ..long_hop, spacing: 12 }, 14.53, 1477),
+    (Entries { ..long_hop, spacing: 12, power: 35 }, 45.94, 148),
+    (Entries { ..long_hop, spacing: 12, power: 45 }, 200, 4),
+    (Entries { ..long_hop, spacing: 12, div_gain: 36 }, 7.28, 2947),
+    (Entries { ..long_hop, spacing: 12, div_gain: 42 }, 28.99, 741),
+    (Entries { ..long_hop, separation: 29.65 }, 1, 21_454),
+    (Entries { ..long_hop, separation: 296.5 }, 8.47, 2533),
+    (Entries { ..long_hop, separation: 296.5, div_gain: 42 }, 8.47, 2533),
+    (Entries { ..long_hop, separation: 296.5, spacing: 12 }, 23, 933),
+    (Entries { ..long_hop, spacing: 30, div_gain: 100, threshold: -41.67 }, 1, outage.year),
+  ]
+  for (hop, improvement, by_multipath) in cases {
+    expect diversity_improvement(hop) == improvement
+    expect multipath_outage(hop) == by_multipath
+  }
+}
+
+// At 6.175 GHz and 10 m, with a 30 dB margin, the improvement is exactly 741 over the length.
+test "an improvement that is exactly between two hundredths goes up" {
+  cases: List<(Kilometers, Improvement)> = [(8, 92.63), (24, 30.88), (40, 18.53), (200, 3.71)]
+  for (length, improvement) in cases {
+    hop = with_margin(Entries { ..long_hop, length, spacing: 10 }, 30) else panic("it's in reach")
+    expect diversity_improvement(hop) == improvement
+  }
+}
+
+fn expect_the_models_improvement(hop: Entries, margin: Margin) {
+  improvement = diversity_improvement(hop) else {
+    expect hop.spacing is none and hop.separation is none
+    return
+  }
+
+  Entries { frequency: some(frequency), length: some(length), rx_gain: some(rx_gain), .. } =
+    hop else panic("the worksheet is finished")
+  model = Diversity {
+    spacing: hop.spacing.map(meters => F64(meters)) else 0,
+    extra_gain: hop.div_gain.map(gain => F64(gain) - F64(rx_gain)) else 0,
+    separation: hop.separation.map(megahertz => F64(megahertz)) else 0,
+  }
+
+  exact = model.improvement(F64(frequency), F64(length), F64(margin))
+  expect F64(improvement).is_near(exact, 0.005000001)
+}
+
+test "the improvement matches a plain model, for any path" (
+  frequency: Gigahertz,
+  length: Kilometers,
+  spacing: Spacing?,
+  div_gain: Gain?,
+  separation: Separation?,
+  margin: Margin,
+) {
+  path = Entries { ..long_hop, frequency, length, spacing, div_gain, separation }
+  expect_the_models_improvement(with_margin(path, margin) else return, margin)
+}
+
+// Generated paths mostly have an improvement of 1 or 200, which hides a wrong formula.
+test "the improvement matches a plain model, for likely paths" {
+  path = Entries {
+    ..long_hop,
+    frequency: each(2, 6.175, 13),
+    length: each(12.5, 95),
+    spacing: each(none, 0.5, 9.25),
+    separation: each(none, 29.65, 500),
+  }
+
+  margins: List<Margin> = [0.01, 14.99, 27.3, 38]
+  for margin in margins {
+    hop = with_margin(path, margin) else panic("a likely path can have that margin")
+    expect_the_models_improvement(hop, margin)
+    expect_the_models_improvement(Entries { ..hop, div_gain: -3.5 }, margin)
   }
 }

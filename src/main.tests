@@ -76,6 +76,14 @@ test "changing an earlier entry reprints the results" with scenarios {
   })
 }
 
+test "a spacing can come before the twelve answers, and is never asked for" with scenarios {
+  with_tool(() => {
+    run = type_lines("spacing 12\n" + long_answers)
+    expect run.exit_code == 0 and not run.stdout.contains("(m)?")
+    expect run.stdout.ends_with("{results.render(Entries { ..long_hop, spacing: 12 })}\n")
+  })
+}
+
 test "an entry can be changed in the middle of the questions" with scenarios {
   with_tool(() => {
     expect type_lines("20\npower 21\n").stdout

@@ -1,5 +1,5 @@
 // Yearly outage in whole seconds, and how it compares with an availability target.
-import ./units { Availability, Percent }
+import ./units { Availability, Hundredths, Percent }
 
 pub const year = 365 * 24 * 60 * 60
 const full_availability = 10_000_000  // This is 100 %, in the steps of a Percent.
@@ -11,6 +11,40 @@ pub type Seconds = Int where 0 <= it <= year
 pub fn from_fraction_of_year(fraction: F64) -> Seconds {
   if fraction >= 1 { return year }
   (fraction * F64(year)).ceil().to_int(0, year) else panic("a fraction of the year is a number")
+}
+
+// How many times less multipath outage a hop has with diversity than without.
+pub type Improvement = Hundredths where 1 <= it <= 200
+
+// Keeps what the formulas give between 1 and 200, and rounds it to the nearest hundredth.
+pub fn to_improvement(factor: F64) -> Improvement {
+  // Round entries can give an exact tie, such as 18.525, which a float may miss by a hair. Rounding
+  // that error off first makes a tie go up, as it does by hand.
+  fine = FineFactor.from_float(factor.clamp(1, 200), :half_up) else panic("it is a number")
+  rounded = Hundredths.from_decimal(fine, :half_up) else panic("it is at most 200")
+  Improvement.of(rounded) else panic("it has been kept in range")
+}
+
+type FineFactor = Decimal(11)
+
+// The multipath outage that is left with diversity.
+pub fn protect(unprotected: Seconds, improvement: Improvement) -> Seconds {
+  // It is their quotient, rounded up.
+  claim (result - 1) * improvement.units < unprotected * 100 <= result * improvement.units
+
+  (unprotected * 100).ceil_div(improvement.units)
+}
+
+// Less unprotected outage and a larger improvement, which more power gives, never add outage.
+pub proof fn better_parts_never_hurt(
+  unprotected: Seconds,
+  improvement: Improvement,
+  less: Seconds,
+  larger: Improvement,
+) {
+  claim if less <= unprotected and larger >= improvement {
+    protect(less, larger) <= protect(unprotected, improvement)
+  }
 }
 
 // The time in which both causes would have the hop down at once, if they are independent. It is

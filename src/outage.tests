@@ -24,3 +24,18 @@ test "the targets at the ends of the range" {
   expect judge(1, 100) == :misses(1)
   expect judge(year, 0) == :meets(0)
 }
+
+test "an improvement is kept between 1 and 200, and rounded to the nearest hundredth" {
+  expect to_improvement(each(0.0, 0.85, 1.004)) == 1
+  expect to_improvement(14.534999) == 14.53
+  expect to_improvement(14.535001) == 14.54
+  expect to_improvement(each(199.996, 200.01, 1e150)) == 200
+}
+
+test "a protected outage is rounded up, and is only zero if it was already" {
+  expect protect(1453, 14.53) == 100
+  expect protect(1454, 14.53) == 101
+  expect protect(1, 200) == 1
+  expect protect(0, 200) == 0
+  expect protect(year, 1) == year
+}

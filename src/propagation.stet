@@ -42,6 +42,17 @@ pub fn multipath_fraction(gigahertz: F64, kilometers: F64, roughness: F64, margi
   6e-7 * climate * roughness * gigahertz * kilometers.powi(3) * F64(10).pow(-margin / 10)
 }
 
+// Vigants' improvement from a second antenna, `meters` from the first. `margin` is the fade margin
+// in dB that the second antenna has.
+pub fn space_improvement(gigahertz: F64, kilometers: F64, meters: F64, margin: F64) -> F64 {
+  0.0012 * gigahertz * meters.powi(2) * F64(10).pow(margin / 10) / kilometers
+}
+
+// Vigants' improvement from a second channel, `megahertz` from the first.
+pub fn frequency_improvement(gigahertz: F64, kilometers: F64, megahertz: F64, margin: F64) -> F64 {
+  0.08 * megahertz * F64(10).pow(margin / 10) / (gigahertz.powi(2) * kilometers)
+}
+
 // ITU-R P.838-3 gives its coefficients as a line plus some bell curves, over log10 of the
 // frequency.
 data Bell { height: F64, center: F64, width: F64 }

@@ -31,6 +31,16 @@ pub fn multipath_percent(gigahertz: F64, kilometers: F64, roughness: F64, margin
   min(6e-5 * roughness / 4 * gigahertz * cube / F64(10).pow(margin / 10), 100)
 }
 
+// `extra_gain` is the second antenna's gain less the first's. A spacing or a separation of 0 is
+// off.
+pub data Diversity { spacing: F64, extra_gain: F64, separation: F64 }
+
+pub fn Diversity.improvement(self, f: F64, d: F64, margin: F64) -> F64 {
+  space = 0.0012 * f * @spacing * @spacing * F64(10).pow(@extra_gain / 10)
+  frequency = 0.08 * @separation / (f * f)
+  max(1, min((space + frequency) * F64(10).pow(margin / 10) / d, 200))
+}
+
 pub data RainPath { gigahertz: F64, kilometers: F64, rain_rate: F64 }
 
 // The fade in dB that is exceeded for this percentage of the year, by P.530's own curve.

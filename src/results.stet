@@ -32,6 +32,12 @@ fn figures(entries: Entries) -> List<List<Text>> {
     shows(result, "Rain outage", down.with_commas())
   }
 
+  claim if budget.diversity_improvement(entries) is some(times) {
+    shows(result, "Diversity improvement", "{times}")
+      and budget.unprotected_multipath(entries) is some(down)
+      and shows(result, "Unprotected multipath", down.with_commas())
+  }
+
   claim if budget.multipath_outage(entries) is some(down) {
     shows(result, "Multipath outage", down.with_commas())
   }
@@ -58,6 +64,12 @@ fn figures(entries: Entries) -> List<List<Text>> {
 
   if budget.fade_margin(entries) is some(margin) { rows.push(["Fade margin", "{margin}", "dB"]) }
   if budget.rain_outage(entries) is some(rain) { rows.push(outage_row("Rain outage", rain)) }
+  if budget.diversity_improvement(entries) is some(improvement)
+      and budget.unprotected_multipath(entries) is some(unprotected) {
+    rows.push(outage_row("Unprotected multipath", unprotected))
+    rows.push(["Diversity improvement", "{improvement}", "times"])
+  }
+
   if budget.multipath_outage(entries) is some(multipath) {
     rows.push(outage_row("Multipath outage", multipath))
   }

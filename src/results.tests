@@ -1,6 +1,7 @@
-import ./examples { example_hop }
+import ./examples { example_hop, long_hop }
 import ./radio_model
 import ./units { Db, Dbm, Gain, Gigahertz, Kilometers, Loss, RainRate, Roughness }
+import ./units { Separation, Spacing }
 
 test "a finished worksheet's results" {
   expect render(example_hop) == """
@@ -17,6 +18,53 @@ test "a finished worksheet's results" {
     MEETS the 99.995 % target, with 1,138 s a year to spare.
 
     """
+}
+
+test "diversity's two rows come just above the multipath outage" {
+  expect render(Entries { ..long_hop, spacing: 12 }) == """
+    Free-space loss          142.24  dB
+    Air absorption             0.43  dB
+    Path loss                142.67  dB
+    Received level           -41.67  dBm
+    Fade margin               28.33  dB
+    Rain outage                   4  s a year
+    Unprotected multipath    21,454  s a year  (6.0 hours)
+    Diversity improvement     14.53  times
+    Multipath outage          1,477  s a year  (24.6 minutes)
+    Combined outage           1,481  s a year  (24.7 minutes)
+    Allowed outage              315  s a year  (5.3 minutes)
+    Availability           99.99530  %
+    MISSES the 99.999 % target, by 1,166 s a year.
+    Note: the rain outage is extrapolated, since its model stops at 315 s a year.
+
+    """
+}
+
+test "diversity's rows wait for the multipath outage, and for nothing else" {
+  hop = Entries { ..long_hop, separation: 296.5 }
+  expect render(Entries { ..hop, roughness: none })
+    == render(Entries { ..long_hop, roughness: none })
+  expect render(Entries { ..hop, rain: none, target: none }).contains("  8.47  times\n")
+}
+
+test "the combined outage and the verdict go by the protected multipath outage" {
+  hop = Entries { ..long_hop, spacing: 12 }
+  expect outages(Entries { ..hop, power: 35 }) == [6785, 45.94, 148, 150]
+  expect outages(Entries { ..hop, power: 45 }) == [679, 200, 4, 5]
+  expect outages(Entries { ..example_hop, spacing: 16 }) == [30, 200, 1, 409]
+  expect outages(Entries { ..hop, spacing: 30, div_gain: 100, threshold: -41.67 })
+    == [31_536_000, 1, 31_536_000, 31_536_000]
+
+  expect render(Entries { ..hop, power: 35 })
+    .contains("\nMEETS the 99.999 % target, with 165 s a year to spare.\n")
+  expect render(Entries { ..hop, separation: 296.5 })
+    .contains("\nMISSES the 99.999 % target, by 622 s a year.\n")
+}
+
+fn outages(hop: Entries) -> List<Db> {
+  text = render(hop)
+  labels = ["Unprotected multipath", "Diversity improvement", "Multipath outage", "Combined outage"]
+  labels.map(label => printed(text, label))
 }
 
 test "a missed target says by how much" {
@@ -170,6 +218,27 @@ test "the printed figures keep the worksheet's rules" (
   combined = printed(text, "Combined outage")
   expect max(by_rain, by_multipath) <= combined <= min(by_rain + by_multipath, 31_536_000)
   expect text.contains("MEETS") == (combined <= printed(text, "Allowed outage"))
+}
+
+test "the printed figures keep the rules for diversity" (
+  power: Dbm,
+  spacing: Spacing?,
+  div_gain: Gain?,
+  separation: Separation?,
+) {
+  plain = Entries { ..each(example_hop, long_hop), power }
+  (before, text) = (render(plain), render(Entries { ..plain, spacing, div_gain, separation }))
+  for label in ["Received level", "Fade margin", "Rain outage"] {
+    expect printed(text, label) == printed(before, label)
+  }
+
+  by_rain = printed(text, "Rain outage")
+  by_multipath = printed(text, "Multipath outage")
+  combined = printed(text, "Combined outage")
+  expect by_multipath <= printed(before, "Multipath outage") <= by_multipath * 200
+  expect combined <= printed(before, "Combined outage")
+  expect max(by_rain, by_multipath) <= combined <= min(by_rain + by_multipath, 31_536_000)
+  expect text.contains("Unprotected") == (spacing is not none or separation is not none)
 }
 
 test "the printed path loss is what free space and the air take, for any path" (
