@@ -1,5 +1,6 @@
 // The plain report of a finished worksheet. It is also the saved worksheet, since its entries can
 // be read back.
+import ./budget
 import ./commands { Refusal }
 import ./entries { Entries, Field, diversity_fields, needed_fields }
 import ./results
@@ -9,7 +10,7 @@ const entries_heading = "Entries"
 const results_heading = "Results"
 
 pub fn render(entries: Entries) -> Text {
-  """
+  var text = """
     {title}
 
     {entries_heading}
@@ -24,6 +25,11 @@ pub fn render(entries: Entries) -> Text {
     counts once. A year is 365 days.
 
     """
+  if budget.has_diversity(entries) {
+    text.add("Diversity is by Vigants and doesn't help against rain.\n")
+  }
+
+  text
 }
 
 // Reads a report's entries. Its results are ignored, since they are worked out again.

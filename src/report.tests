@@ -30,6 +30,17 @@ test "a report has every entry, the results and the method" {
     """
 }
 
+test "the method names diversity just when the results have its rows" {
+  (hop, addition) = each(
+    (Entries { ..example_hop, spacing: 12 }, diversity_method),
+    (Entries { ..example_hop, separation: 30 }, diversity_method),
+    (Entries { ..example_hop, div_gain: 36 }, ""),
+  )
+  expect render(hop).ends_with("A year is 365 days.\n{addition}")
+}
+
+const diversity_method = "Diversity is by Vigants and doesn't help against rain.\n"
+
 test "a report reads back as the entries that it was made from" (some_entries: Entries) {
   var finished = some_entries
   for field in some_entries.blanks() {

@@ -119,8 +119,14 @@ fn verdict_line(entries: Entries) -> Text? {
   }
 }
 
-// The ways in which a figure can be outside what its formula was made for.
-type Caution = short_path | no_margin | rain_extrapolated(RainLimit) | thin_margin
+// The ways in which a figure can be outside what its formula was made for, or can mislead.
+type Caution =
+  | short_path
+  | no_margin
+  | rain_extrapolated(RainLimit)
+  | thin_margin
+  | diversity_extrapolated(DiversityLimit)
+  | unused_div_gain
 
 // The limits of ITU-R P.530's rain method.
 table RainLimit | words: Str {
@@ -128,6 +134,12 @@ table RainLimit | words: Str {
   length        | "60 km"
   most_outage   | "1 % of a year"
   least_outage  | "315 s a year"
+}
+
+// The limits of Vigants' diversity method.
+table DiversityLimit | words: Str {
+  frequency          | "11 GHz"
+  spacing            | "15 m"
 }
 
 fn Caution.words(self) -> Text {
@@ -138,6 +150,10 @@ fn Caution.words(self) -> Text {
       "the rain outage is extrapolated, since its model stops at {limit.words}."
     }
     :thin_margin => "the multipath outage may be too low, since its model needs a 15 dB margin."
+    :diversity_extrapolated(limit) => {
+      "the diversity improvement is extrapolated, since its model stops at {limit.words}."
+    }
+    :unused_div_gain => "div-gain has no effect without a spacing."
   }
 }
 
@@ -162,6 +178,13 @@ fn cautions(entries: Entries) -> List<Caution> {
       == (rain_model_limit(entries) == limit and not result.has(:no_margin))
   }
 
+  claim every limit: DiversityLimit {
+    result.has(:diversity_extrapolated(limit))
+      == (diversity_model_limit(entries) == limit and not result.has(:no_margin))
+  }
+
+  claim result.has(:unused_div_gain) == (entries.div_gain is not none and entries.spacing is none)
+
   var found = List<Caution>()
   if budget.antenna_gains(entries) is some(gains)
       and budget.free_space_loss(entries) is some(loss)
@@ -169,14 +192,19 @@ fn cautions(entries: Entries) -> List<Caution> {
     found.push(:short_path)
   }
 
-  margin = budget.fade_margin(entries) else return found
-  if budget.is_always_down(margin) {
-    found.push(:no_margin)
-    return found
+  match budget.fade_margin(entries) {
+    none => {}
+    some(margin) if budget.is_always_down(margin) => found.push(:no_margin)
+    some(margin) => {
+      if rain_model_limit(entries) is some(limit) { found.push(:rain_extrapolated(limit)) }
+      if margin < 15 and entries.roughness is not none { found.push(:thin_margin) }
+      if diversity_model_limit(entries) is some(limit) {
+        found.push(:diversity_extrapolated(limit))
+      }
+    }
   }
 
-  if rain_model_limit(entries) is some(limit) { found.push(:rain_extrapolated(limit)) }
-  if margin < 15 and entries.roughness is not none { found.push(:thin_margin) }
+  if entries.div_gain is not none and entries.spacing is none { found.push(:unused_div_gain) }
   found
 }
 
@@ -201,5 +229,19 @@ fn rain_model_limit(entries: Entries) -> RainLimit? {
   if (try entries.length) > 60 { return :length }
   if seconds > outage.year / 100 { return :most_outage }
   if seconds <= outage.year / 100_000 { return :least_outage }
+  none
+}
+
+// Returns the first limit that this hop's improvement is beyond, if it has one.
+fn diversity_model_limit(entries: Entries) -> DiversityLimit? {
+  claim match (budget.diversity_improvement(entries), entries.frequency, entries.spacing) {
+    (some(_), some(band), _) if band > 11 => result == :frequency
+    (some(_), _, some(meters)) if meters > 15 => result == :spacing
+    else => result is none
+  }
+
+  if budget.diversity_improvement(entries) is none { return none }
+  if (try entries.frequency) > 11 { return :frequency }
+  if (try entries.spacing) > 15 { return :spacing }
   none
 }

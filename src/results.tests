@@ -188,6 +188,43 @@ test "the rain note starts again above 1 % of a year" {
   expect cautions(first_beyond) == [:rain_extrapolated(:most_outage), :thin_margin]
 }
 
+fn notes(entries: Entries) -> List<Text> {
+  render(entries).lines().filter_map(line => line.strip_prefix("Note: ")).map(note => copy note)
+}
+
+const extrapolated = "the diversity improvement is extrapolated, since its model stops at"
+const unused = "div-gain has no effect without a spacing."
+
+test "the improvement gets a last note over 11 GHz, or else over 15 m" {
+  within = Entries { ..long_hop, spacing: 15 }
+  beyond = Entries { ..long_hop, spacing: 15.01 }
+  expect printed(render(within), "Diversity improvement") == 22.70
+  expect printed(render(beyond), "Diversity improvement") == 22.73
+  expect notes(within) == notes(long_hop)
+  expect notes(beyond) == notes(long_hop) + ["{extrapolated} 15 m."]
+  expect notes(Entries { ..beyond, frequency: 11 }).last() == "{extrapolated} 15 m."
+  expect notes(Entries { ..beyond, frequency: 11.001 }).last() == "{extrapolated} 11 GHz."
+  expect notes(Entries { ..example_hop, spacing: 16 }) == ["{extrapolated} 11 GHz."]
+}
+
+test "that note needs diversity's rows and a fade margin" {
+  expect notes(Entries { ..example_hop, spacing: 16, roughness: none }) == []
+  expect notes(Entries { ..long_hop, spacing: 30, div_gain: 100, threshold: -41.67 })
+    == ["the hop has no fade margin, so it counts as down all year."]
+}
+
+test "a div-gain without a spacing changes no figure, and always gets the very last note" {
+  hop = each(
+    Entries {},
+    long_hop,
+    example_hop,
+    Entries { ..long_hop, threshold: 0 },
+    Entries { ..example_hop, separation: 30, threshold: -50 },
+  )
+  expect render(Entries { ..hop, div_gain: 36 }) == "{render(hop)}Note: {unused}\n"
+  expect not notes(Entries { ..hop, div_gain: 36, spacing: 12 }).has(unused)
+}
+
 fn printed(results: Str, label: Str) -> Db {
   row = results.lines().filter_map(line => line.strip_prefix(label)).first()
     else panic("{label} is printed")
