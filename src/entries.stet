@@ -135,6 +135,10 @@ pub spec fn Entries.keeps_all_of(self, before: Entries) -> Bool {
   }
 }
 
+pub spec fn Entries.has_diversity_of(self, other: Entries) -> Bool {
+  @spacing == other.spacing and @div_gain == other.div_gain and @separation == other.separation
+}
+
 // An entry's value, as a count of its smallest step.
 pub spec fn Entries.units(self, field: Field) -> Int? {
   match field {

@@ -3,11 +3,12 @@ import io
 import settings
 import extra/prompt
 import ./commands { Refusal }
-import ./entries { Entries, Field }
+import ./entries { Entries, Field, diversity_fields, needed_fields }
 
-// `earlier` is what other sessions had entered when this one began, oldest first. `file` is none
+// `earlier` is what other sessions had entered when this one began, oldest first, and `diversity`
+// has the diversity entries of the worksheet where the last of those was entered. `file` is none
 // once the history has failed: the worksheet warns of that once, and works without it.
-pub type History { file: Path?, pub readonly earlier: List<Text> }
+pub type History { file: Path?, pub readonly earlier: List<Text>, diversity: Entries = Entries {} }
 
 pub fn History.load() -> History {
   read_file() catch e {
@@ -25,36 +26,97 @@ fn read_file() -> History {
 
   file: Path = "{folder}/history"
   contents = io.read(file) catch io.Error { reason: :missing, .. } { [] }
-  var earlier = prompt.parse_history(contents, Int.max_value())
-  earlier.retain(line => entry_in(line) is not none)
-  History { file, earlier }
+  History.of(file, prompt.parse_history(contents, Int.max_value()))
 }
 
-// Keeps the present values of these fields.
+fn History.of(take file: Path?, take records: List<Text>) -> History {
+  records.retain(record => read_record(record) is not none)
+  newest = records.last() else return History { file, earlier: [] }
+  (diversity, _) = read_record(newest) else panic("only whole records are left")
+  for edit record in records {
+    if split_record(record) is (some(_), line) { record = copy line }
+  }
+
+  History { file, earlier: records, diversity }
+}
+
+// Keeps the present values of these fields, or that they are off.
 pub fn History.record(edit self, entries: Entries, fields: [Field]) {
   file = @file else return
-  lines = fields.filter_map(field => line_for(entries, field))
-  io.append_lines(file, lines.flat_map(line => prompt.encode_history_entry(line))) catch e {
+  records = fields.flat_map(field => prompt.encode_history_entry(record_for(entries, field)))
+  io.append_lines(file, records) catch e {
     warn("{e}")
     @file = none
   }
 }
 
+pub fn History.can_recall(self) -> Bool {
+  @diversity != Entries {} or needed_fields.any(field => @newest_line(field) is not none)
+}
+
 // Returns the entries with each blank filled by the last value that an earlier session gave it.
+// Only an empty worksheet also gets the earlier diversity, since any other may be a different hop.
 pub fn History.recall(self, entries: Entries) -> Entries {
   claim if succeeds { result.keeps_all_of(entries) }
 
-  var filled = entries
-  for field in entries.blanks() {
-    invariant filled.keeps_all_of(entries)
+  claim if succeeds {
+    result.has_diversity_of(if entries == Entries {} { @diversity } else { entries })
+  }
 
-    line = @earlier.last_where(line => line.cut(' ').0 == field.word) else continue
+  start = if entries == Entries {} { @diversity } else { entries }
+  var filled = start
+  for field in entries.blanks() {
+    invariant filled.keeps_all_of(entries) and filled.has_diversity_of(start)
+
+    line = @newest_line(field) else continue
     (_, value) = entry_in(line) else panic("only whole entries are loaded")
     filled = commands.enter(filled, field, value)
   }
 
   filled
 }
+
+fn History.newest_line(self, field: Field) -> read Text? {
+  @earlier.last_where(line => line.cut(' ').0 == field.word)
+}
+
+// A record is an entry's line, after any diversity entries that were on at the time, as in
+// `[spacing 12.00, div-gain 36.00] power 35.00`. They share a line, so that neither a crash nor
+// another session can part an entry from its diversity. And they come first, so that a record which
+// was cut short is never taken for one without them.
+fn record_for(entries: Entries, field: Field) -> Text {
+  line = line_for(entries, field) else off_line(field)
+  on = diversity_fields.filter_map(other => line_for(entries, other))
+  if on.is_empty() { line } else { "[{on.join(", ")}] {line}" }
+}
+
+// Returns what is between the record's brackets, if it has any, and its entry's line.
+fn split_record(record: Str) -> (Str?, Str) {
+  if record.strip_prefix("[") is some(rest) and rest.cut_text("] ") is (on, some(line)) {
+    return (on, line)
+  }
+
+  (none, record)
+}
+
+// Returns a record's diversity entries and its line, or none if it isn't whole.
+fn read_record(record: Str) -> (Entries, Str)? {
+  (on, line) = split_record(record)
+  if entry_in(line) is none and not diversity_fields.any(field => off_line(field) == line) {
+    return none
+  }
+
+  var diversity = Entries {}
+  for part in (on else return (diversity, line)).split_text(", ") {
+    (field, value) = try entry_in(part)
+    if not field.is_diversity() { return none }
+    diversity = try diversity.with_entry(field, value)
+  }
+
+  (diversity, line)
+}
+
+fn off_line(field: Field) -> Text { "{field.word} off" }
 
 fn line_for(entries: Entries, field: Field) -> Text? { "{field.word} {try entries.number(field)}" }
 

@@ -418,6 +418,79 @@ test "recall goes on from an opened report, and not from the hop before it" with
   })
 }
 
+test "recall brings diversity back only to an empty worksheet, as it last stood" with scenarios {
+  with_tool(() => {
+    diverse = Entries { ..long_hop, spacing: 12 }
+    _ = type_lines(long_answers + "spacing 12\n")
+    expect type_lines("recall\npower 35\n").stdout.contains(shown(diverse))
+    expect type_lines("recall\n").stdout.ends_with(shown(Entries { ..diverse, power: 35 }))
+    expect type_lines("power 30\nrecall\nspacing 10\n").stdout.contains(shown(long_hop))
+    _ = type_lines(answers)
+    expect type_lines("recall\n").stdout.ends_with(shown(example_hop))
+  })
+}
+
+fn shown(entries: Entries) -> Text { "{entries.render()}\n{results.render(entries)}\n" }
+
+test "recall finds the diversity that was last turned off or opened" with scenarios {
+  with_tool(() => {
+    _ = type_lines(long_answers + "save plain\nspacing 12\nsave div\nseparation 30\n")
+    (lines, left) = each(
+      ("recall\nspacing off\n", Entries { ..long_hop, separation: 30 }),
+      ("div-gain off\n", long_hop),
+      ("div-gain 36\nrecall\n", Entries { ..long_hop, div_gain: 36 }),
+      ("open plain\n", long_hop),
+      ("open div\n", Entries { ..long_hop, spacing: 12 }),
+      ("spacing 0\n", Entries { ..long_hop, spacing: 12, separation: 30 }),
+    )
+    _ = type_lines(lines)
+    expect type_lines("recall\n").stdout.ends_with(shown(left))
+  })
+}
+
+test "of sessions that run at once, the last to make an entry decides the diversity"
+    with scenarios {
+  with_tool(() => {
+    (first, second) = (start_command(""), start_command(""))
+    first.type_text(long_answers + "spacing 12\n")
+    wait_for(1s, () => first.stdout().contains("14.53"))
+    second.type_text("separation 30\n")
+    wait_for(1s, () => second.stdout().contains("30.00 MHz"))
+    expect type_lines("recall\n").stdout.ends_with(shown(Entries { ..long_hop, separation: 30 }))
+
+    first.type_text("power 35\nquit\n")
+    expect first.wait_for_exit(1s) == 0
+    second.type_text("quit\n")
+    expect second.wait_for_exit(1s) == 0
+    expect type_lines("recall\n").stdout
+      .ends_with(shown(Entries { ..long_hop, spacing: 12, power: 35 }))
+  })
+}
+
+test "whatever fails, a recalled entry comes with the diversity that it had" with scenarios {
+  with_tool(() => {
+    _ = type_lines("spacing 12\npower 20\n")
+    _ = simulate(() => type_lines("power 25\nseparation 30\npower 30\n"))
+    recalled = type_lines("recall\n").stdout
+
+    moments = [
+      Entries { power: 20, spacing: 12 },
+      Entries { power: 25 },
+      Entries { power: 25, separation: 30 },
+      Entries { power: 30, separation: 30 },
+    ]
+    expect moments.any(entries => recalled.contains("{entries.render()}\n"))
+  })
+}
+
+test "a history from before diversity is recalled without any" with scenarios {
+  with_tool(() => {
+    _ = type_lines("")
+    write_file(history_file, "power 20.00\nrain 42.00\n")
+    expect type_lines("recall\n").stdout.contains("{Entries { power: 20, rain: 42 }.render()}\n")
+  })
+}
+
 test "a history line that was cut short isn't recalled, and spoils no other" with scenarios {
   with_tool(() => {
     _ = type_lines("")

@@ -31,7 +31,7 @@ pub fn Session.run(edit self) {
   }
 
   Console.print("Hop budget worksheet. Answer each question, or type help.")
-  if not @history.earlier.is_empty() { Console.print("Type recall to go on where you left off.") }
+  if @history.can_recall() { Console.print("Type recall to go on where you left off.") }
 
   loop {
     asked = @editing else @entries.blanks().first()
@@ -102,7 +102,8 @@ fn Session.take_line(edit self, line: Line, asked: Field?) -> Outcome {
 spec fn may_change(command: Command, before: Entries, after: Entries) -> Bool {
   match command {
     :enter(field, _) | :turn_off(field) => after.differs_only_in(field, before)
-    :recall => after.keeps_all_of(before)
+    :recall =>
+      after.keeps_all_of(before) and (before == Entries {} or after.has_diversity_of(before))
     :open(_) => true
     :nothing | :change(_) | :show | :save(_) | :help | :quit => after == before
   }
@@ -211,7 +212,7 @@ fn Session.open(edit self, name: Str) {
 
   @entries = opened
   @stored = opened
-  @history.record(@entries, Field.all)
+  @history.record(@entries, @entries.listed())
   @show()
 }
 

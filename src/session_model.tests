@@ -102,7 +102,7 @@ pub type Step =
   | save(File, is_yes: Bool)
   | open(File, is_yes: Bool)
 
-// What outlasts a session.
+// What outlasts a session. The last three of `last_entered` all come from one worksheet.
 pub data Disk { last_entered: Sheet = [none; 15], reports: Map<File, Sheet> = Map() }
 
 pub fn Disk.report(self, file: File) -> Text? { report.render(entries_of(try @reports.get(file))) }
@@ -196,7 +196,8 @@ fn Sitting.accepts(edit self, step: Step) -> Bool {
     :recall => {
       @type_line("recall")
       before = @sheet
-      for at in 0..12 { @sheet[at] = before[at] else @earlier[at] }
+      is_empty = before.all(hop => hop is none)
+      for at in 0..if is_empty { 15 } else { 12 } { @sheet[at] = before[at] else @earlier[at] }
       if @sheet == before { return false }
       @show()
     }
@@ -213,6 +214,7 @@ fn Sitting.set(edit self, at: Int, hop: Hop?) {
   was = if @sheet[at] is some(before) { " (was {changed.numbers[Int(before)]})" } else { "" }
   @sheet[at] = hop
   @disk.last_entered[at] = hop
+  for optional in 12..15 { @disk.last_entered[optional] = @sheet[optional] }
   @print("{changed.label}: {value.trim()}{was}")
   @print_results()
 }
