@@ -197,8 +197,10 @@ pub fn Entries.number(self, field: Field) -> Text? {
 // The entries that the worksheet still needs.
 pub fn Entries.blanks(self) -> List<Field> { needed_fields.filter(field => @number(field) is none) }
 
+pub fn Entries.made(self) -> List<Field> { Field.all.filter(field => @number(field) is not none) }
+
 // Every entry but the diversity entries that are off.
-pub fn Entries.listed(self) -> List<Field> {
+fn Entries.listed(self) -> List<Field> {
   Field.all.filter(field => not field.is_diversity() or @number(field) is not none)
 }
 

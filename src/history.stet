@@ -8,7 +8,12 @@ import ./entries { Entries, Field, diversity_fields, needed_fields }
 // `earlier` is what other sessions had entered when this one began, oldest first, and `diversity`
 // has the diversity entries of the worksheet where the last of those was entered. `file` is none
 // once the history has failed: the worksheet warns of that once, and works without it.
-pub type History { file: Path?, pub readonly earlier: List<Text>, diversity: Entries = Entries {} }
+pub type History {
+  file: Path?,
+  pub readonly earlier: List<Text>,
+  diversity: Entries = Entries {},
+  pub readonly has_recorded: Bool = false,
+}
 
 pub fn History.load() -> History {
   read_file() catch e {
@@ -43,6 +48,7 @@ fn History.of(take file: Path?, take records: List<Text>) -> History {
 // Keeps the present values of these fields, or that they are off.
 pub fn History.record(edit self, entries: Entries, fields: [Field]) {
   file = @file else return
+  @has_recorded = true
   records = fields.flat_map(field => prompt.encode_history_entry(record_for(entries, field)))
   io.append_lines(file, records) catch e {
     warn("{e}")

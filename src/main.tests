@@ -230,6 +230,17 @@ test "sessions agree with a plain model" (first: Steps, second: Steps, third: St
   ])
 }
 
+test "a hop is recalled with the diversity that it was left with, whatever was done to it" (
+  steps: Steps,
+) with scenarios {
+  start: List<Step> = each([], [:off(:spacing)], [:set(:separation, :other), :off(:separation)])
+  expect_the_model([
+    [:set(:spacing, :example), :answer(:example)],
+    start + [:recall] + steps,
+    [:recall],
+  ])
+}
+
 test "changing any one entry of a finished worksheet leaves the others alone" with scenarios {
   changes = Field.all.flat_map(field => {
     steps: List<Step> = [:set(field, :other), :show, :name(field), :answer(:example), :show]
@@ -438,6 +449,7 @@ test "recall finds the diversity that was last turned off or opened" with scenar
     (lines, left) = each(
       ("recall\nspacing off\n", Entries { ..long_hop, separation: 30 }),
       ("div-gain off\n", long_hop),
+      ("div-gain off\nrecall\n", Entries { ..long_hop, spacing: 12, separation: 30 }),
       ("div-gain 36\nrecall\n", Entries { ..long_hop, div_gain: 36 }),
       ("open plain\n", long_hop),
       ("open div\n", Entries { ..long_hop, spacing: 12 }),
@@ -464,6 +476,20 @@ test "of sessions that run at once, the last to make an entry decides the divers
     expect second.wait_for_exit(1s) == 0
     expect type_lines("recall\n").stdout
       .ends_with(shown(Entries { ..long_hop, spacing: 12, power: 35 }))
+  })
+}
+
+test "a session that only recalls doesn't put its diversity on another session's hop"
+    with scenarios {
+  with_tool(() => {
+    _ = type_lines(long_answers + "spacing 12\n")
+    app = start_command("")
+    wait_for(1s, () => app.stdout().contains("Type recall"))
+    _ = type_lines(answers)
+
+    app.type_text("recall\nquit\n")
+    expect app.wait_for_exit(1s) == 0 and app.stdout().contains("14.53")
+    expect type_lines("recall\n").stdout.ends_with(shown(example_hop))
   })
 }
 

@@ -190,6 +190,13 @@ fn Session.recall(edit self) {
     fail Refusal { message: "no blank entry has a value to recall" }
   }
 
+  // Turning an entry off can leave the worksheet empty, with a last record that has no diversity.
+  // The next session would then recall this hop without the diversity that it's about to get.
+  made = filled.made()
+  if @history.has_recorded and @entries == Entries {} and made.any(field => field.is_diversity()) {
+    @history.record(filled, made)
+  }
+
   @entries = filled
   @show()
 }
@@ -212,7 +219,7 @@ fn Session.open(edit self, name: Str) {
 
   @entries = opened
   @stored = opened
-  @history.record(@entries, @entries.listed())
+  @history.record(@entries, @entries.made())
   @show()
 }
 

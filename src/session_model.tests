@@ -114,6 +114,7 @@ pub data Sitting {
   earlier: Sheet,
   sheet: Sheet = [none; 15],
   stored: Sheet? = none,
+  has_made_entry: Bool = false,
   editing: Int? = none,
   typed: Text = "",
   printed: Text = "",
@@ -143,6 +144,11 @@ pub fn Sitting.of(disk: Disk, steps: [Step], is_script: Bool) -> Sitting {
     }
 
     sitting.ask()
+  }
+
+  // The next session finds the diversity as this one left it, if this one made any entry.
+  if sitting.has_made_entry {
+    for at in 12..15 { sitting.disk.last_entered[at] = sitting.sheet[at] }
   }
 
   sitting
@@ -214,7 +220,7 @@ fn Sitting.set(edit self, at: Int, hop: Hop?) {
   was = if @sheet[at] is some(before) { " (was {changed.numbers[Int(before)]})" } else { "" }
   @sheet[at] = hop
   @disk.last_entered[at] = hop
-  for optional in 12..15 { @disk.last_entered[optional] = @sheet[optional] }
+  @has_made_entry = true
   @print("{changed.label}: {value.trim()}{was}")
   @print_results()
 }
@@ -244,6 +250,7 @@ fn Sitting.opens(edit self, file: File, is_yes: Bool) -> Bool {
   @sheet = opened
   @stored = opened
   @disk.last_entered = opened
+  @has_made_entry = true
   @show()
   true
 }
