@@ -166,5 +166,11 @@ pub fn help() -> Text {
     The rain rate is the one that is exceeded for 0.01 % of the year. The roughness
     is 4 over water or very smooth ground, 1 for average ground, 0.25 in mountains.
 
+    The three diversity entries are optional, and are off until you set them. Give a
+    spacing for a second receive antenna, a separation for a second channel, or both.
+    Each cuts the multipath outage, but not the rain's. div-gain is the second
+    antenna's gain, which counts as equal to rx-gain while it is off.
+    recall brings diversity back only on a worksheet with no entries.
+
     """
 }

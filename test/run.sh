@@ -22,6 +22,14 @@ expect_line ridge.txt 'MISSES the 99.999 % target, by 123 s a year.'
 echo recall | "$PROGRAM" > out
 expect_line out 'MISSES the 99.999 % target, by 123 s a year.'
 
+# A long hop keeps its diversity in its report and in the history.
+printf '%s\n' 'spacing 12' 30 39 39 2 2 3 6.175 50 -70 42 4 99.999 'save div.txt' | "$PROGRAM" > out
+expect_line div.txt 'MISSES the 99.999 % target, by 1,166 s a year.'
+
+printf '%s\n' 'open div.txt' 'separation 296.5 MHz' | "$PROGRAM" > out
+echo recall | "$PROGRAM" > out
+expect_line out 'MISSES the 99.999 % target, by 622 s a year.'
+
 # A folder can't be read as input.
 status=0
 "$PROGRAM" < state > out 2>&1 || status=$?
