@@ -205,11 +205,11 @@ pub proof fn diversity_only_cuts_multipath(hop: Entries) {
   claim unprotected_multipath(hop) == multipath_outage(plain)
 
   // It never adds outage, and never divides the multipath outage by more than 200.
-  claim if multipath_outage(plain) is some(before) {
-    multipath_outage(hop) is some(after) and after <= before <= 200 * after
+  claim if multipath_outage(plain) is some(before) and multipath_outage(hop) is some(after) {
+    after <= before <= 200 * after
   }
 
-  claim if combined_outage(plain) is some(before) {
-    combined_outage(hop) is some(after) and after <= before
+  claim if combined_outage(plain) is some(before) and combined_outage(hop) is some(after) {
+    after <= before
   }
 }

@@ -195,7 +195,13 @@ pub fn Entries.number(self, field: Field) -> Text? {
 }
 
 // The entries that the worksheet still needs.
-pub fn Entries.blanks(self) -> List<Field> { needed_fields.filter(field => @number(field) is none) }
+pub fn Entries.blanks(self) -> List<Field> {
+  claim every field: Field {
+    result.has(field) == (field is not :spacing | :div_gain | :separation and @units(field) is none)
+  }
+
+  needed_fields.filter(field => @number(field) is none)
+}
 
 pub fn Entries.made(self) -> List<Field> { Field.all.filter(field => @number(field) is not none) }
 

@@ -72,7 +72,10 @@ pub fn History.recall(self, entries: Entries) -> Entries {
   start = if entries == Entries {} { @diversity } else { entries }
   var filled = start
   for field in entries.blanks() {
-    invariant filled.keeps_all_of(entries) and filled.has_diversity_of(start)
+    invariant filled.keeps_all_of(entries)
+    invariant filled.has_diversity_of(start)
+
+    prove not field.is_diversity() and entries.units(field) is none
 
     line = @newest_line(field) else continue
     (_, value) = entry_in(line) else panic("only whole entries are loaded")

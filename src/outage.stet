@@ -32,6 +32,9 @@ pub fn protect(unprotected: Seconds, improvement: Improvement) -> Seconds {
   // It is their quotient, rounded up.
   claim (result - 1) * improvement.units < unprotected * 100 <= result * improvement.units
 
+  // It's never more than without diversity, and never less than a 200th of that.
+  claim result <= unprotected <= 200 * result
+
   (unprotected * 100).ceil_div(improvement.units)
 }
 
