@@ -10,8 +10,9 @@ Build it with `stet build`, and run `tmp/main`. It asks for twelve entries in tu
 | `23` or `23 dBm` | answer the question |
 | `power 23` | set or change any entry, at any time |
 | `power` | edit an entry's present value |
+| `spacing 12`, `spacing off` | set a diversity entry, or turn it off |
 | Up, Ctrl-R | step or search through earlier entries, from any session |
-| `recall` | fill the blank entries with the values last used in earlier sessions |
+| `recall` | fill the blank entries with the values last used in earlier sessions. On a worksheet with no entries, it also brings back the diversity as you left it |
 | `show` | print the entries and the results |
 | `save ridge.txt` | save the finished worksheet as a plain report, in the working folder or below it. It asks before overwriting |
 | `open ridge.txt` | replace the entries with those of a saved report. At a terminal, it asks before replacing unsaved ones |
@@ -36,11 +37,21 @@ Its last results are:
     Availability      99.99861  %
     MEETS the 99.995 % target, with 1,138 s a year to spare.
 
+Three more entries describe diversity. They are never asked for, and each is off until you set it:
+
+| Entry | Is |
+|-|-|
+| `spacing` | the distance to a second receive antenna, from 0.5 to 30 m |
+| `div-gain` | that antenna's gain, which otherwise counts as equal to `rx-gain` |
+| `separation` | the distance to a second channel, from 1 to 500 MHz |
+
+With a spacing or a separation, the results also show the unprotected multipath outage, and the improvement that it is divided by. Diversity doesn't help against rain.
+
 The guard against misplaced answers has two limits:
 - Only the line editor can tell a paste from typing. So with `hop | tee log`, or at a dumb terminal, pasted lines count as typed: a refused or blank one still shifts the later answers, and a declined `open` doesn't skip them.
 - A blank line holds back only the next line. Piping in `20`, a blank line, `rx-gain 42` and `0.5` takes 0.5 as the transmit gain, which is still being asked for.
 
-Path loss is the free-space loss plus the air absorption. The absorption is an approximation for sea level, 15 °C and 7.5 g/m³ of water vapor. Rain follows ITU-R P.838-3 and P.530-17, and multipath follows Barnett-Vigants. NOTES.md lists what those assume. Entries are kept for later sessions in `hop/history`, under `$XDG_STATE_HOME` or else `~/.local/state`.
+Path loss is the free-space loss plus the air absorption. The absorption is an approximation for sea level, 15 °C and 7.5 g/m³ of water vapor. Rain follows ITU-R P.838-3 and P.530-17, multipath follows Barnett-Vigants, and diversity follows Vigants. NOTES.md lists what those assume. Entries are kept for later sessions in `hop/history`, under `$XDG_STATE_HOME` or else `~/.local/state`.
 
 ## What is proved, and what is tested
 These are proved for all entries. Each says where its proof stops.
@@ -52,23 +63,28 @@ These are proved for all entries. Each says where its proof stops.
 - A hop with no fade margin is down all year from each cause, and meets no target above 0 %.
 - The free-space loss, the air absorption and the two outages themselves are only tested: against worked values, against a separate plain model of the same formulas, and that more power never adds outage. The model shares the formulas' assumptions, which NOTES.md lists.
 
+**Diversity**
+- It never changes the received level, the fade margin or the rain outage. It never adds to the multipath or the combined outage, and never divides the multipath outage by more than 200.
+- The unprotected multipath outage is that of the same hop without diversity. With a spacing or a separation, the multipath outage is that divided by the improvement, rounded up. With no fade margin, the improvement is 1.00.
+- The improvement itself is only tested, against worked values and the plain model. So is the rule that more power never adds outage. What is proved of it is that less unprotected outage and a larger improvement never add any.
+
 **The results**
 - Each figure is in the row that has its label, and the verdict's line says MEETS or MISSES as the verdict does.
 - Each note applies just where NOTES.md says that it does. A hop that would receive more power than it sent always has the note that its path is too short, ahead of any other.
-- Laying out those rows, the rest of the wording, and printing them after each change are only tested.
+- Laying out those rows, the order of the other notes, the rest of the wording, and printing them after each change are only tested.
 
 **A typed line**
-- A line that sets an entry changes no other, and that entry is the one whose name it begins with, or for a bare number, the one being asked for. `recall` changes no entry that has been made, `open` replaces them all with those that it read, and no other line changes any.
-- A line such as `power 23` is taken just when its number is in range and needs no rounding, and the entry then has exactly that value.
+- A line that sets an entry or turns it off changes no other, and that entry is the one whose name it begins with, or for a bare value, the one being asked for. `recall` changes no entry that has been made, and changes the diversity only on a worksheet with no entries. `open` replaces them all with those that it read, and no other line changes any.
+- A line such as `power 23` is taken just when its number is in range and needs no rounding, and the entry then has exactly that value. A line such as `spacing off` always turns a diversity entry off, and no other entry can be turned off that way.
 - A refused line changes no entry, and adds nothing to the history file. If it was part of a paste, the rest of that paste is dropped. If the input isn't a terminal, no later line is carried out, unless it was a save that you declined.
-- A bare number is refused once it has been found to follow a blank line. Finding those lines in a pipe or a paste, and counting the lines, are only tested.
+- A bare number is refused once it has been found to follow a blank line, and a bare `off` then turns nothing off. Finding those lines in a pipe or a paste, and counting the lines, are only tested.
 - Choosing the next question, the line editor, telling a terminal from other input and a paste from typing, taking the unit off a value, and reading the value from a line in any other form are only tested. Whole sessions are compared with a plain model.
 
 **Saving and recalling**
 - A file is overwritten only after a question that names it has been answered y or yes. At a terminal, that relies on the prompt library's answer.
 - At a terminal, `open` replaces entries that differ from those last saved or opened only after its question has been answered yes, unless they are all blank. It asks at no other time, and never about a report that it can't read. If you decline, no entry changes and nothing is added to the history file.
-- A save succeeds only if the worksheet is finished and a file was written, and what it writes is the report of the present entries.
+- A save succeeds only if the worksheet has its twelve needed entries and a file was written, and what it writes is the report of the present entries.
 - The number that is shown for an entry, and the line that the history keeps for it, read back as the same value.
-- These are only tested: that a valid save succeeds and goes to the file that was named, that a report opens with the values that were saved, that each entry is written to the history, that `recall` fills each blank with its newest value, that a report or a history that was cut short gives no wrong value, and that a crash or a failing disk leaves the old report or the new one.
+- These are only tested: that a valid save succeeds and goes to the file that was named, that a report opens with the values and the diversity that were saved, that each entry is written to the history with its worksheet's diversity, that `recall` fills each blank with its newest value and finds the diversity as it was left, that a report or a history that was cut short gives no wrong value, and that a crash or a failing disk leaves the old report or the new one.
 
 **Checked at run time:** that each formula's answer is a number in its range. The program stops if it isn't, and the proofs don't rule that out. Tests try the corners of the entries' ranges.
