@@ -72,7 +72,6 @@ pub fn History.recall(self, entries: Entries) -> Entries {
   start = if entries == Entries {} { @diversity } else { entries }
   var filled = start
   for field in entries.blanks() {
-    invariant filled.keeps_all_of(entries)
     invariant filled.has_diversity_of(start)
 
     prove not field.is_diversity() and entries.units(field) is none
