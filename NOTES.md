@@ -1,6 +1,7 @@
 # Notes
 
 ## Open questions
+- **May `solve` always round up?** Its ticket asks for the nearest half decibel. But when that is the lower one, the hop misses its target there, and rule 4 forbids saying that it would meet it. The long hop with `threshold -70.25` needs 48.10 dBm, and at 48.00 it misses by 7 s a year. So `solve` gives 48.50. Wherever the nearest half decibel meets the target, as in all of the ticket's cases, that is the answer.
 - **Are the constants right?** Those for rain, multipath, diversity and the air's absorption, and the tests' reference values, haven't been compared with the recommendations. Compare them before a real route depends on them.
 
 ## Rules that must always hold
@@ -16,9 +17,11 @@
 10. Diversity never adds outage, never divides the multipath outage by more than 200, and never changes the received level, the fade margin or the rain outage.
 11. With or without diversity, more transmit power never adds outage, and rule 3 holds of the printed rain and multipath outages.
 12. A hop that I open, or recall on an empty worksheet, has exactly the diversity that it had when I left it.
+13. `solve` changes no entry, nothing that `recall` brings back, and nothing about whether the entries are unsaved.
+14. The answer of `solve` doesn't depend on the power that is entered at the time.
 
 ## Other rules
-- No entry has a default, and a worksheet can't be saved until it has the twelve that are asked for.
+- No entry has a default, and a worksheet can't be saved or solved until it has the twelve that are asked for, even the power.
 - The three diversity entries are `spacing`, `div-gain` and `separation`. Each is off until it is set, and `show` and the report list those that are on, in that order, after the twelve. Only these three take `off`, which reprints the results even if the entry was off already. While one is being edited, `off` by itself does the same.
 - A value with too many decimal places, outside the range that `help` gives, or in another unit is refused, and never rounded or converted.
 - The free-space loss and the air absorption are each rounded to the nearest hundredth of a decibel, and nothing else in the budget of decibels is rounded.
@@ -40,6 +43,7 @@
 - When the two antenna gains add up to more than the printed free-space loss, the first note says that the path is too short. It waits only for those gains and that loss, and changes no figure.
 - A note also follows the results when the margin is under 15 dB, and when the rain outage is beyond its model: over 100 GHz, over 60 km, or outside 0.001 % to 1 % of the year. Each waits for the figure that it is about, and only one of the rain model's limits is named. A rain rate of 0 gets no note about rain, and a hop with no margin gets a note that says so in place of those about its outages.
 - The notes about diversity come last. With its two rows and a fade margin above zero, one says that the improvement is extrapolated over 11 GHz, or else over a spacing of 15 m. Whenever `div-gain` is on and `spacing` is off, one says that it has no effect.
+- `solve` gives the lowest half decibel, from -200 to 200 dBm, at which the hop meets its target. The notes that the results would have at that power follow, with no blank line after them. If no power will do, it prints one line with no notes, and that isn't a refusal.
 - A file's name is the rest of the line, with any spaces or quotes in it. A symbolic link is never saved over, and is only opened if it stays inside the working folder.
 - When an entry is being edited, Ctrl-C or a blank line leaves it as it was.
 - At a terminal, the lines of a paste are carried out in turn. If one is refused, the rest are skipped, and the worksheet says so. Lines that are joined with Alt-Enter count as a paste.
