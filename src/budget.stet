@@ -196,6 +196,42 @@ pub fn verdict(entries: Entries) -> Verdict? {
   outage.judge(try combined_outage(entries), try entries.target)
 }
 
+fn meets_target_at(entries: Entries, power: Dbm) -> Bool {
+  verdict(Entries { ..entries, power }) is some(:meets(_))
+}
+
+// Radios are set in half decibels. This is the lowest such power at which the hop meets its target,
+// or none if there isn't one. So it is the power that the hop needs, rounded up: at the half
+// decibel below that, however near it is, the hop misses its target.
+pub fn lowest_power(entries: Entries) -> Dbm? {
+  claim if result is some(power) { power.units % 50 == 0 and meets_target_at(entries, power) }
+
+  // No half decibel that would do is passed over.
+  claim every power: Dbm {
+    if power.units % 50 == 0 and meets_target_at(entries, power) {
+      result is some(lowest) and lowest <= power
+    }
+  }
+
+  // Whoever sets the radio to this power has a hop that is up for as long as the target asks.
+  claim if result is some(power) {
+    combined_outage(Entries { ..entries, power }) is some(down)
+      and entries.target is some(target)
+      and (31_536_000 - down) * 10_000_000 >= target.units * 31_536_000
+  }
+
+  for halves in -400..=400 {
+    power = Dbm(Db.units(halves * 50))
+    if meets_target_at(entries, power) { return power }
+  }
+
+  none
+}
+
+pub proof fn lowest_power_ignores_entered_power(entries: Entries, power: Dbm?) {
+  claim lowest_power(Entries { ..entries, power }) == lowest_power(entries)
+}
+
 // Compares a hop with the same hop with no diversity.
 pub proof fn diversity_only_cuts_multipath(hop: Entries) {
   spec plain = Entries { ..hop, spacing: none, div_gain: none, separation: none }

@@ -1,7 +1,7 @@
 import ./examples { example_hop, long_hop }
 import ./radio_model { Diversity, RainPath }
 import ./units { Gain, Gigahertz, Kilometers, RainRate, Roughness, Separation, Spacing }
-import ./units { Thousandths }
+import ./units { Availability, Thousandths }
 
 test "a hop's budget, worked by hand" {
   expect free_space_loss(example_hop) == 137.55
@@ -321,5 +321,79 @@ test "the improvement matches a plain model, for likely paths" {
     hop = with_margin(path, margin) else panic("a likely path can have that margin")
     expect_the_models_improvement(hop, margin)
     expect_the_models_improvement(Entries { ..hop, div_gain: -3.5 }, margin)
+  }
+}
+
+fn is_within_allowance(hop: Entries, power: Dbm) -> Bool {
+  down = combined_outage(Entries { ..hop, power }) else panic("the worksheet is finished")
+  down <= outage.allowance(hop.target else panic("the worksheet is finished"))
+}
+
+// The power that a hop needs, found by trying every one that can be entered.
+fn needed_power(hop: Entries) -> Dbm? {
+  for hundredths in -20_000..=20_000 {
+    power = Dbm(Db.units(hundredths))
+    if is_within_allowance(hop, power) { return power }
+  }
+
+  none
+}
+
+test "the power that a hop needs, and the half decibel that is given for it" {
+  cases: List<(Entries, Dbm?, Dbm?)> = [
+    (long_hop, 48.35, 48.5),
+    (Entries { ..long_hop, spacing: 12 }, 33.38, 33.5),
+    (Entries { ..long_hop, spacing: 15 }, 32.41, 32.5),
+    (Entries { ..long_hop, threshold: -70.1 }, 48.25, 48.5),
+    (Entries { ..long_hop, threshold: -70.35 }, 48, 48),
+    (Entries { ..example_hop, target: 99.95 }, -2.68, -2.5),
+    (Entries { ..example_hop, length: 5 }, -5.22, -5),
+    (Entries { ..example_hop, target: 100 }, none, none),
+    (Entries { ..example_hop, frequency: 60, length: 20 }, none, none),
+    (Entries { ..example_hop, target: 0 }, -200, -200),
+    (Entries { ..long_hop, threshold: 81.65 }, 200, 200),
+    (Entries { ..long_hop, threshold: 81.66 }, none, none),
+  ]
+  for (hop, needed, given) in cases {
+    expect needed_power(hop) == needed
+    expect lowest_power(hop) == given
+  }
+}
+
+test "the nearest half decibel isn't given if the hop would miss its target there" {
+  cases: List<(Entries, Dbm, Dbm, Dbm)> = [
+    (Entries { ..long_hop, threshold: -70.34 }, 48.01, 48, 48.5),
+    (Entries { ..long_hop, threshold: -70.25 }, 48.1, 48, 48.5),
+    (Entries { ..long_hop, threshold: -70.11 }, 48.24, 48, 48.5),
+    (Entries { ..example_hop, length: 5, threshold: -75.04 }, -5.26, -5.5, -5),
+  ]
+  for (hop, needed, nearest, given) in cases {
+    expect needed_power(hop) == needed
+    expect verdict(Entries { ..hop, power: nearest }) is some(:misses(_))
+    expect lowest_power(hop) == given
+  }
+}
+
+// The needed power to the nearest half decibel, with a tie going up, unless the hop misses there.
+fn modeled_power(hop: Entries) -> Dbm? {
+  nearest = Dbm(Db.units(((try needed_power(hop)).units + 25).floor_div(50) * 50))
+  if is_within_allowance(hop, nearest) { nearest } else { Dbm(nearest + 0.5) }
+}
+
+type LikelyPath { frequency: Gigahertz, length: Kilometers } where frequency <= 40 and length <= 100
+
+test "the lowest power matches a plain model, whatever power is entered" (
+  path: LikelyPath,
+  rain: RainRate,
+  roughness: Roughness,
+  target: Availability,
+  spacing: Spacing?,
+  separation: Separation?,
+  power: Dbm,
+) {
+  hop = Entries { ..path_of(path.frequency, path.length, rain, roughness), spacing, separation }
+  for wanted in [target, 99.999] {
+    expect lowest_power(Entries { ..hop, target: wanted, power })
+      == modeled_power(Entries { ..hop, target: wanted })
   }
 }
