@@ -3,14 +3,31 @@ import unicode
 import ./budget
 import ./entries { Entries }
 import ./outage { Seconds }
+import ./units { Availability }
 
 // Returns every figure that the entries so far allow, which at first is none.
 pub fn render(entries: Entries) -> Text {
   var text = unicode.format_table(figures(entries), [:left, :right])
   if verdict_line(entries) is some(line) { text.add("{line}\n") }
+  text + note_lines(entries)
+}
+
+// Returns the power that a finished worksheet needs, and the notes that it would have there.
+pub fn render_solution(entries: Entries) -> Text {
+  target = target_text(entries.target else panic("the worksheet is finished"))
+  power = budget.lowest_power(entries)
+    else return "No power up to 200 dBm would meet the {target} % target.\n"
+  "The hop would meet the {target} % target at {power} dBm.\n"
+    + note_lines(Entries { ..entries, power })
+}
+
+fn note_lines(entries: Entries) -> Text {
+  var text = ""
   for caution in cautions(entries) { text.add("Note: {caution.words()}\n") }
   text
 }
+
+fn target_text(target: Availability) -> Text { target.text().without_trailing_zeros() }
 
 fn figures(entries: Entries) -> List<List<Text>> {
   // Each figure is shown as soon as it's known, under its own label.
@@ -112,7 +129,7 @@ fn verdict_line(entries: Entries) -> Text? {
     none => result is none
   }
 
-  target = (try entries.target).text().without_trailing_zeros()
+  target = target_text(try entries.target)
   match try budget.verdict(entries) {
     :meets(spare) => "MEETS the {target} % target, with {spare.with_commas()} s a year to spare."
     :misses(excess) => "MISSES the {target} % target, by {excess.with_commas()} s a year."

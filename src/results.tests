@@ -1,7 +1,7 @@
 import ./examples { example_hop, long_hop }
 import ./radio_model
 import ./units { Db, Dbm, Gain, Gigahertz, Kilometers, Loss, RainRate, Roughness }
-import ./units { Separation, Spacing }
+import ./units { Availability, Separation, Spacing }
 
 test "a finished worksheet's results" {
   expect render(example_hop) == """
@@ -310,4 +310,56 @@ test "a hop never meets its target if too little of its signal gets through the 
     hop = Entries { ..example_hop, power, frequency, length, rain: 0, target: 1 }
     expect render(hop).contains("\nMISSES ")
   }
+}
+
+test "a solution has the notes of the power that it prints, and not of the one that's entered" {
+  expect render_solution(Entries { ..long_hop, power: each(30, 60, -200) }) == """
+    The hop would meet the 99.999 % target at 48.50 dBm.
+    Note: the rain outage is extrapolated, since its model stops at 315 s a year.
+
+    """
+
+  expect notes(Entries { ..example_hop, target: 99.95 }) == []
+  expect render_solution(Entries { ..example_hop, target: 99.95 }) == """
+    The hop would meet the 99.95 % target at -2.50 dBm.
+    Note: the multipath outage may be too low, since its model needs a 15 dB margin.
+
+    """
+
+  expect render_solution(Entries { ..example_hop, length: 5 })
+    == "The hop would meet the 99.995 % target at -5.00 dBm.\n"
+
+  expect render_solution(Entries { ..example_hop, target: 0 }) == """
+    The hop would meet the 0 % target at -200.00 dBm.
+    Note: the hop has no fade margin, so it counts as down all year.
+
+    """
+}
+
+test "if no power will do, that is all that the solution says" {
+  div_gain: Gain? = each(none, 36)
+  expect render_solution(Entries { ..example_hop, div_gain, target: 100 })
+    == "No power up to 200 dBm would meet the 100 % target.\n"
+  expect render_solution(Entries { ..example_hop, div_gain, frequency: 60, length: 20 })
+    == "No power up to 200 dBm would meet the 99.995 % target.\n"
+}
+
+test "the results at a solution's power meet the target, with the same notes" (
+  length: Kilometers,
+  threshold: Dbm,
+  target: Availability,
+  spacing: Spacing?,
+  div_gain: Gain?,
+) {
+  hop = Entries { ..each(example_hop, long_hop), length, threshold, target, spacing, div_gain }
+  lines = render_solution(hop).lines().map(line => copy line)
+  if lines[0].starts_with("No power ") {
+    expect render(Entries { ..hop, power: 200 }).contains("\nMISSES ")
+    return
+  }
+
+  (_, some(number)) = lines[0].trim_suffix(" dBm.").cut_text(" at ") else panic("it has a power")
+  solved = hop.with_entry(:power, number) else panic("that power can be entered")
+  (_, some(ending)) = render(solved).cut_text("\nMEETS ") else panic("it meets its target")
+  expect ending.lines()[1..].join("\n") == lines[1..].join("\n")
 }
