@@ -14,6 +14,7 @@ Build it with `stet build`, and run `tmp/main`. It asks for twelve entries in tu
 | Up, Ctrl-R | step or search through earlier entries, from any session |
 | `recall` | fill the blank entries with the values last used in earlier sessions. On a worksheet with no entries, it also brings back the diversity as you left it |
 | `show` | print the entries and the results |
+| `solve` | find the lowest power at which the hop meets its target, rounded up to a half decibel, and print the notes that it would have there. It changes no entry |
 | `save ridge.txt` | save the finished worksheet as a plain report, in the working folder or below it. It asks before overwriting |
 | `open ridge.txt` | replace the entries with those of a saved report. At a terminal, it asks before replacing unsaved ones |
 | `help` | list the entries, with their units and ranges |

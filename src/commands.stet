@@ -8,6 +8,7 @@ pub type Command =
   | turn_off(Field)
   | change(Field)
   | show
+  | solve
   | recall
   | save(name: Text)
   | open(name: Text)
@@ -75,6 +76,7 @@ pub fn parse(line: Str, asked: Field?, follows_blank: Bool = false) -> Command {
 
   match (word[..], rest) {
     ("show", "") => :show
+    ("solve", "") => :solve
     ("recall", "") => :recall
     ("save" | "open", "") => fail Refusal { message: "name a file, as in: {word} ridge.txt" }
     ("save", name) => :save(name)
@@ -141,12 +143,22 @@ pub fn without_unit(value: Str, field: Field) -> Text {
   value.lower_ascii().trim_suffix(field.quantity.unit.lower_ascii()).trim()
 }
 
+// Refuses a worksheet that lacks any of its twelve needed entries.
+pub fn check_finished(entries: Entries) {
+  blanks = entries.blanks()
+  if not blanks.is_empty() {
+    words = blanks.map(field => field.word).join(", ")
+    fail Refusal { message: "the worksheet isn't finished. It still needs {words}" }
+  }
+}
+
 const usage: List<List<Text>> = [
   ["23", "answer the question that is being asked"],
   ["power 23", "set or change any entry, at any time"],
   ["power", "edit an entry's present value"],
   ["spacing off", "turn off spacing, div-gain or separation"],
   ["show", "print the entries and the results"],
+  ["solve", "find the lowest power that meets the target, in half decibels"],
   ["recall", "fill the blank entries with the values last used in earlier sessions"],
   ["save FILE", "save the finished worksheet as a plain report"],
   ["open FILE", "replace the entries with those of a saved report"],

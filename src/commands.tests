@@ -56,6 +56,12 @@ test "help lists and explains the diversity entries" {
   )
 }
 
+test "solve takes nothing after it, and help lists it" {
+  expect parse(each("solve", " SOLVE "), :power) == :solve
+  expect parse(each("solve 3", "solve power"), :power) fails Refusal { .. }
+  expect help().words().list().join(" ").contains("solve find the lowest power that meets")
+}
+
 test "any line is either understood or refused" (line: Text, asked: Field?) {
   command = parse(line, asked) catch Refusal { .. } { return }
   if command is :enter(field, value) {

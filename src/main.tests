@@ -196,6 +196,81 @@ test "a refused answer is asked for again, and a blank one keeps the entry" with
   })
 }
 
+const long_solution = """
+  The hop would meet the 99.999 % target at 48.50 dBm.
+  Note: the rain outage is extrapolated, since its model stops at 315 s a year.
+
+  """
+
+test "solve prints its answer and the notes, whatever power is entered" with scenarios {
+  with_tool(() => {
+    lines = long_answers + each("", "power 60\n", "power -200\n")
+    before = type_lines(lines).stdout
+    run = type_lines(lines + "solve\n")
+    expect run.exit_code == 0 and run.stderr == ""
+    expect run.stdout.replace("Type recall to go on where you left off.\n", "")
+      == before + long_solution
+  })
+}
+
+test "solve changes no entry, for this session or the next" with scenarios {
+  with_tool(() => {
+    app = start_command("")
+    app.type_text(long_answers)
+    wait_for(1s, () => app.stdout().contains("MISSES"))
+    kept = read_file(history_file)
+
+    app.type_text("solve\nshow\nquit\n")
+    expect app.wait_for_exit(1s) == 0
+    expect app.stdout().ends_with(long_solution + shown(long_hop))
+    expect read_file(history_file) == kept
+    expect type_lines("recall\n").stdout.ends_with(shown(long_hop))
+  })
+}
+
+test "solve never says that a hop would meet a target that it then misses" with scenarios {
+  with_tool(() => {
+    // This hop needs 48.10 dBm, so the nearest half decibel is too little.
+    run = type_lines(long_answers + "threshold -70.25\npower 48\nsolve\npower 48.5\n")
+    expect run.stdout.contains("MISSES the 99.999 % target, by 7 s a year.\n")
+    expect run.stdout.contains(long_solution)
+    expect run.stdout.contains("MEETS the 99.999 % target, with 27 s a year to spare.\n")
+  })
+}
+
+test "a script goes on after solve finds that no power will do" with scenarios {
+  with_tool(() => {
+    (lines, target) = each(("target 100\n", "100"), ("frequency 60\nlength 20\n", "99.995"))
+    run = type_lines(answers + lines + "solve\npower 21\n")
+    expect run.exit_code == 0 and run.stderr == ""
+    expect run.stdout.contains(
+      "\n\nNo power up to 200 dBm would meet the {target} % target.\nTransmit power: 21.00 dBm"
+    )
+  })
+}
+
+test "solve is refused on an unfinished worksheet, or with anything after it" with scenarios {
+  with_tool(() => {
+    (lines, refusal, line_number) = each(
+      (
+        answers.trim_suffix("1\n99.995\n") + "solve\n",
+        "the worksheet isn't finished. It still needs roughness, target",
+        11,
+      ),
+      (
+        "tx-gain 38.5\nrx-gain 42\ntx-feeder 0.5\nrx-feeder 0.75\nbranching 1.5\nfrequency 18\n"
+          + "length 10\nthreshold -75\nrain 32\nroughness 1\ntarget 99.995\nsolve\n",
+        "the worksheet isn't finished. It still needs power",
+        12,
+      ),
+      (answers + "solve 3\n", "\"solve 3\" isn't an entry or a command. Type help for a list", 13),
+    )
+    run = type_lines(lines + "power 21\n")
+    expect run.stderr == "hop: {refusal}\nhop: stopped at line {line_number}\n"
+    expect run.exit_code == 1 and not run.stdout.contains("would meet")
+  })
+}
+
 // Runs a session for each list of steps, and compares all that it prints and saves with the model.
 fn expect_the_model(sessions: [List<Step>]) {
   is_script = each(false, true)
@@ -824,6 +899,8 @@ test "open asks just when the entries aren't those last saved or opened" with sc
       ("open old.txt\npower 23\n", true),
       (answers + "save a.txt\npower 23\npower 20\n", false),
       (answers + "save a.txt\npower 23\nsave b.txt\npower 20\n", true),
+      (long_answers + "solve\n", true),
+      (long_answers + "save a.txt\nsolve\n", false),
       (answers + "save old.txt\nn\n", true),
       (answers + "save no/a.txt\n", true),
       ("20\nopen old.txt\nn\n", true),
@@ -845,6 +922,17 @@ test "diversity counts as unsaved, and open replaces it with the report's" with 
     press(app, "open div.txt\r", "{results.render(Entries { ..long_hop, spacing: 12 })}\nhop>")
     press(app, "spacing\r", "Diversity antenna spacing (m)> 12.00")
     expect read_file("plain.txt") == report.render(long_hop)
+  })
+}
+
+test "solve leaves a saved worksheet saved, and isn't in its report" with scenarios {
+  with_tool(() => {
+    app = start_at_terminal()
+    press(app, paste(long_answers + "save a.txt\n"), "Saved a.txt.\nhop>")
+    press(app, "solve\r", "{long_solution}hop>")
+    press(app, "open a.txt\r", "{results.render(long_hop)}\nhop>")
+    press(app, "solve\rsave b.txt\r", "Saved b.txt.\nhop>")
+    expect read_file(each("a.txt", "b.txt")) == report.render(long_hop)
   })
 }
 

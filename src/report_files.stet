@@ -28,12 +28,7 @@ pub fn save(entries: Entries, name: Str, edit user: Dialog) {
     question == "{name} exists. Overwrite it?" and last save_if_new returned false
   }
 
-  blanks = entries.blanks()
-  if not blanks.is_empty() {
-    words = blanks.map(field => field.word).join(", ")
-    fail Refusal { message: "the worksheet isn't finished. It still needs {words}" }
-  }
-
+  commands.check_finished(entries)
   path = path_of(name)
   text = report.render(entries)
 

@@ -105,7 +105,7 @@ spec fn may_change(command: Command, before: Entries, after: Entries) -> Bool {
     :recall =>
       after.keeps_all_of(before) and (before == Entries {} or after.has_diversity_of(before))
     :open(_) => true
-    :nothing | :change(_) | :show | :save(_) | :help | :quit => after == before
+    :nothing | :change(_) | :show | :solve | :save(_) | :help | :quit => after == before
   }
 }
 
@@ -155,11 +155,17 @@ fn Session.carry_out(edit self, command: Command) -> Outcome {
     @stored == old @stored
   }
 
+  // Solving leaves all that this session or a later one would recall.
+  claim if command is :solve {
+    identical(@history, old @history) and History.record never called
+  }
+
   match command {
     :nothing | :change(_) => {}
     :enter(field, value) => @change(field, commands.enter(@entries, field, value))
     :turn_off(field) => @change(field, @entries.without(field))
     :show => @show()
+    :solve => @solve()
     :recall => @recall()
     :save(name) => @save(name)
     :open(name) => @open(name)
@@ -226,6 +232,13 @@ fn Session.open(edit self, name: Str) {
 fn Session.show(self) {
   Console.print(@entries.render())
   @print_results()
+}
+
+fn Session.solve(self) {
+  claim succeeds == every field: Field { field.is_diversity() or @entries.units(field) is not none }
+
+  commands.check_finished(@entries)
+  Console.print(results.render_solution(@entries).trim_end())
 }
 
 fn Session.print_results(self) {

@@ -1,6 +1,6 @@
 // A plain model of the worksheet, from README.md and NOTES.md. For each step it says what is typed,
 // and all that the program should print and save. It only borrows the text of the tables, the
-// report and the help, which have tests of their own.
+// solution, the report and the help, which have tests of their own.
 import ./commands
 import ./entries { Entries, Field }
 import ./examples { example_hop }
@@ -98,6 +98,7 @@ pub type Step =
   | nonsense
   | help
   | show
+  | solve
   | recall
   | save(File, is_yes: Bool)
   | open(File, is_yes: Bool)
@@ -198,6 +199,11 @@ fn Sitting.accepts(edit self, step: Step) -> Bool {
     :show => {
       @type_line("show")
       @show()
+    }
+    :solve => {
+      @type_line("solve")
+      if @sheet[..12].any(hop => hop is none) { return false }
+      @printed.add(results.render_solution(entries_of(@sheet)))
     }
     :recall => {
       @type_line("recall")

@@ -30,6 +30,10 @@ printf '%s\n' 'open div.txt' 'separation 296.5 MHz' | "$PROGRAM" > out
 echo recall | "$PROGRAM" > out
 expect_line out 'MISSES the 99.999 % target, by 622 s a year.'
 
+printf '%s\n' 'open div.txt' solve 'target 100' solve | "$PROGRAM" > out
+expect_line out 'The hop would meet the 99.999 % target at 33.50 dBm.'
+expect_line out 'No power up to 200 dBm would meet the 100 % target.'
+
 # A folder can't be read as input.
 status=0
 "$PROGRAM" < state > out 2>&1 || status=$?
