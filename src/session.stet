@@ -118,6 +118,9 @@ fn Session.carry_out(edit self, command: Command) -> Outcome {
   // A line that's refused changes no entry.
   claim if fails { @entries == old @entries }
 
+  // It only counts as declined if the user said no.
+  claim if fails Refusal { is_declined: true, .. } { last Dialog.confirm returned false }
+
   // Only `save` writes a report, and it's of the entries as they stand.
   claim before report_files.save(saved, name, _) {
     command is :save(typed) and name == typed and saved == old @entries
