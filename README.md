@@ -48,6 +48,12 @@ Three more entries describe diversity. They are never asked for, and each is off
 
 With a spacing or a separation, the results also show the unprotected multipath outage, and the improvement that it is divided by. Diversity doesn't help against rain.
 
+`solve` asks what power the hop needs, with every other entry as it stands. For the hop above with `length 5`, it prints:
+
+    The hop would meet the 99.995 % target at -5.00 dBm.
+
+That hop needs -5.22 dBm. The answer is always rounded up, since the hop would miss its target at the half decibel below, even where that is nearer.
+
 The guard against misplaced answers has two limits:
 - Only the line editor can tell a paste from typing. So with `hop | tee log`, or at a dumb terminal, pasted lines count as typed: a refused or blank one still shifts the later answers, and a declined `open` doesn't skip them.
 - A blank line holds back only the next line. Piping in `20`, a blank line, `rx-gain 42` and `0.5` takes 0.5 as the transmit gain, which is still being asked for.
@@ -68,6 +74,11 @@ These are proved for all entries. Each says where its proof stops.
 - It never changes the received level, the fade margin or the rain outage. It never adds to the multipath or the combined outage, and never divides the multipath outage by more than 200.
 - The unprotected multipath outage is that of the same hop without diversity. With a spacing or a separation, the multipath outage is that divided by the improvement, rounded up. With no fade margin, the improvement is 1.00.
 - The improvement itself is only tested, against worked values and the plain model. So is the rule that more power never adds outage. What is proved of it is that less unprotected outage and a larger improvement never add any.
+
+**The power that a hop needs**
+- The power that `solve` finds is a whole number of half decibels, the hop meets its target at it, and it doesn't at any lower half decibel from -200 dBm. It finds none only if no half decibel up to 200 dBm will do. What it finds doesn't depend on the power that is entered.
+- `solve` changes no entry, nothing that `recall` brings back, and nothing about whether the entries are unsaved. It answers just when the worksheet has its twelve needed entries.
+- These are only tested: reading the word `solve`, printing that power and its notes, and that the answer is less than half a decibel above the lowest power that could be entered and would do. That, and that no power between the half decibels would do when none of them will, rest on more power never adding outage.
 
 **The results**
 - Each figure is in the row that has its label, and the verdict's line says MEETS or MISSES as the verdict does.
