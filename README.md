@@ -55,48 +55,56 @@ With a spacing or a separation, the results also show the unprotected multipath 
 That hop needs -5.22 dBm. The answer is always rounded up, since the hop would miss its target at the half decibel below, even where that is nearer.
 
 The guard against misplaced answers has two limits:
-- Only the line editor can tell a paste from typing. So with `hop | tee log`, or at a dumb terminal, pasted lines count as typed: a refused or blank one still shifts the later answers, and a declined `open` doesn't skip them.
+- Only the line editor can tell a paste from typing, and only if the terminal marks it as one. So with `hop | tee log`, at a dumb terminal, or with `tmux paste-buffer` and no `-p`, pasted lines count as typed: a refused or blank one still shifts the later answers, and a declined `open` doesn't skip them.
 - A blank line holds back only the next line. Piping in `20`, a blank line, `rx-gain 42` and `0.5` takes 0.5 as the transmit gain, which is still being asked for.
 
 Path loss is the free-space loss plus the air absorption. The absorption is an approximation for sea level, 15 °C and 7.5 g/m³ of water vapor. Rain follows ITU-R P.838-3 and P.530-17, multipath follows Barnett-Vigants, and diversity follows Vigants. NOTES.md lists what those assume. Entries are kept for later sessions in `hop/history`, under `$XDG_STATE_HOME` or else `~/.local/state`.
 
 ## What is proved, and what is tested
-These are proved for all entries. Each says where its proof stops.
+These rules are proved for all entries, apart from what is marked as only tested.
+
+The radio formulas themselves are only tested: the free-space loss, the air absorption, the rain and multipath outages, and the diversity improvement. So is the rule that more power never adds outage. The tests use worked values and a separate plain model, which shares the assumptions that NOTES.md lists.
 
 **The budget**
 - The path loss is exactly the free-space loss plus the air absorption. The received level is the transmit power plus the gains, minus the losses and that whole path loss, in exact hundredths of a decibel. Changing the transmit power changes the fade margin by exactly as much.
 - The combined outage is at least the larger part, at most the sum of the parts, and at most a year. More of either part never lowers it.
 - A hop meets its target just when its combined outage leaves it up for that share of the year. The allowed outage is the most that meets the target, and the seconds to spare or missed by are counted from it. The availability is rounded down.
 - A hop with no fade margin is down all year from each cause, and meets no target above 0 %.
-- The free-space loss, the air absorption and the two outages themselves are only tested: against worked values, against a separate plain model of the same formulas, and that more power never adds outage. The model shares the formulas' assumptions, which NOTES.md lists.
 
 **Diversity**
 - It never changes the received level, the fade margin or the rain outage. It never adds to the multipath or the combined outage, and never divides the multipath outage by more than 200.
 - The unprotected multipath outage is that of the same hop without diversity. With a spacing or a separation, the multipath outage is that divided by the improvement, rounded up. With no fade margin, the improvement is 1.00.
-- The improvement itself is only tested, against worked values and the plain model. So is the rule that more power never adds outage. What is proved of it is that less unprotected outage and a larger improvement never add any.
+- Less unprotected outage, or a larger improvement, never adds multipath outage.
 
 **The power that a hop needs**
-- The power that `solve` finds is a whole number of half decibels, the hop meets its target at it, and it doesn't at any lower half decibel from -200 dBm. It finds none only if no half decibel up to 200 dBm will do. What it finds doesn't depend on the power that is entered.
+- The power that `solve` finds is a whole number of half decibels, and the hop meets its target at it. It doesn't depend on the power that is entered.
+- `solve` checks each half decibel from -200 to 200 dBm, and gives the lowest that passes, if any does. That its check never turns down a power that meets the target is only tested.
 - `solve` changes no entry, nothing that `recall` brings back, and nothing about whether the entries are unsaved. It answers just when the worksheet has its twelve needed entries.
-- These are only tested: reading the word `solve`, printing that power and its notes, and that the answer is less than half a decibel above the lowest power that could be entered and would do. That, and that no power between the half decibels would do when none of them will, rest on more power never adding outage.
+- Only tested: reading the word `solve`, printing the power and its notes, and that wherever some power would do, the answer is less than half a decibel above the lowest.
 
 **The results**
 - Each figure is in the row that has its label, and the verdict's line says MEETS or MISSES as the verdict does.
 - Each note applies just where NOTES.md says that it does. A hop that would receive more power than it sent always has the note that its path is too short, ahead of any other.
-- Laying out those rows, the order of the other notes, the rest of the wording, and printing them after each change are only tested.
+- Only tested: laying out those rows, the order of the other notes, the rest of the wording, and printing the results after each change.
 
 **A typed line**
-- A line that sets an entry or turns it off changes no other, and that entry is the one whose name it begins with, or for a bare value, the one being asked for. `recall` changes no entry that has been made, and changes the diversity only on a worksheet with no entries. `open` replaces them all with those that it read, and no other line changes any.
+- A line that sets an entry or turns it off changes only the entry that it names. A value with no name changes only the entry that is being asked for.
+- `recall` changes no entry that has been made, and changes the diversity only on a worksheet with no entries. `open` replaces all the entries with those that it read. No other command changes any.
 - A line such as `power 23` is taken just when its number is in range and needs no rounding, and the entry then has exactly that value. A line such as `spacing off` always turns a diversity entry off, and no other entry can be turned off that way.
 - A refused line changes no entry, and adds nothing to the history file. If it was part of a paste, the rest of that paste is dropped. If the input isn't a terminal, no later line is carried out, unless it was a save that you declined.
-- A bare number is refused once it has been found to follow a blank line, and a bare `off` then turns nothing off. Finding those lines in a pipe or a paste, and counting the lines, are only tested.
-- Choosing the next question, the line editor, telling a terminal from other input and a paste from typing, taking the unit off a value, and reading the value from a line in any other form are only tested. Whole sessions are compared with a plain model.
+- In a pipe or a paste, a number with no name is refused straight after a blank line, and `off` by itself turns nothing off there. Noticing the blank line is only tested.
+- Only tested: choosing the next question, the line editor, telling a terminal from other input and a paste from typing, counting lines, taking the unit off a value, and reading a value that has no name, or has capitals or extra spaces. Whole sessions are compared with a plain model.
 
 **Saving and recalling**
 - A file is overwritten only after a question that names it has been answered y or yes. At a terminal, that relies on the prompt library's answer.
-- At a terminal, `open` replaces entries that differ from those last saved or opened only after its question has been answered yes, unless they are all blank. It asks at no other time, and never about a report that it can't read. If you decline, no entry changes and nothing is added to the history file.
-- A save succeeds only if the worksheet has its twelve needed entries and a file was written, and what it writes is the report of the present entries.
+- At a terminal, `open` replaces unsaved entries only after a yes. Entries are unsaved if they aren't all blank, and differ from those last saved or opened in this session. It asks at no other time, and never about a report that it can't read. If you decline, no entry changes and nothing is added to the history file.
+- A save succeeds only if the worksheet has its twelve needed entries and a file was written. The report is made from the present entries, but that it shows them and their results correctly is only tested.
 - The number that is shown for an entry, and the line that the history keeps for it, read back as the same value.
-- These are only tested: that a valid save succeeds and goes to the file that was named, that a report opens with the values and the diversity that were saved, that each entry is written to the history with its worksheet's diversity, that `recall` fills each blank with its newest value and finds the diversity as it was left, that a report or a history that was cut short gives no wrong value, and that a crash or a failing disk leaves the old report or the new one.
+- Only tested:
+  - A valid save succeeds, and goes to the file that was named.
+  - A report opens with the values and the diversity that were saved.
+  - Each entry is written to the history with its worksheet's diversity. `recall` fills each blank with its newest value, and finds the diversity as it was left.
+  - A report or a history that was cut short gives no wrong value.
+  - A crash or a failing disk leaves the old report or the new one.
 
 **Checked at run time:** that each formula's answer is a number in its range. The program stops if it isn't, and the proofs don't rule that out. Tests try the corners of the entries' ranges.
