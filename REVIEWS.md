@@ -18,3 +18,20 @@
 5. **A script goes on after an overwrite question that it didn't expect.** With the usual hop in a.txt, pipe in the long hop, `save a.txt` and `open a.txt`. The last line counts as no and is carried out, so the long hop is neither saved nor recalled. The run does say that nothing was saved, and exits with 1.
 
 **What is called proved.** In a scratch copy, all 107 claims still proved with two slips put in: `solve` passing over any power with 100 s or less to spare, and a saved report's results ignoring the spacing. The program has neither slip, but README.md read as if the proofs ruled them out.
+
+## 2027-01-07, at 57f3d0f: no bug found
+The two hops are as above. This review looked where that one didn't, and its five questions are still open.
+
+**Tried, in the built program**
+- 400 random runs of eight sessions each, which set, turned off, recalled, saved, opened and solved, against a separate model. Every worksheet matched. On the 2,032 that were finished, so did the margin, the multipath outage and the improvement, worked in decimals.
+- Every hundredth of a decibel from -200 to 200 dBm on eight hops, four of them with diversity. More power never added outage, and `solve` was always under half a decibel above the lowest power that met the target. Nor did more rain or a longer path lower the outage, in about 25,000 results that had no note.
+- Reports and histories from the programs before the air absorption, diversity and `solve`. All opened and recalled, and today's report of the long hop is byte for byte that of the last two.
+- Lines of one control character or Unicode space among piped answers, and pastes with CRLF or a blank first line. None shifted an answer.
+- An empty, relative, linked or missing history folder, a deleted working folder, closed and full outputs, a save that hit a file size limit, and a name of 255 bytes.
+- At a terminal: Ctrl-Z, Ctrl-R, a window of 12 by 4, standard error in a file, and typing ahead, pasting or hanging up at the overwrite question.
+- A million lines of history in the line editor, 5,000 `solve`s and a line of 50 MB. None took over about two seconds.
+
+**For the owner to decide**
+1. **`recall` can put one hop's second antenna on another, and turn MISSES into MEETS.** In one window, enter the usual hop and `spacing 12`. In a second, enter the long hop and `power 35`, which MISSES by 6,472 s, and quit. In the first, type `rain 42` and quit. `recall` in a new session gives the long hop's twelve entries with a spacing of 12.00, which MEETS with 165 s to spare. It also happens in one window, if a session after the long hop types only `spacing 12` and quits. The spacing is listed, but nothing says that it came from another hop. That is just how the diversity ticket and NOTES.md define `recall`, so it isn't counted as a bug. But it goes against rule 12, and the ticket's "Yesterday's second antenna must not turn up on a hop that I entered without one". With two windows, the usual hop can't be recalled either, though quitting doesn't ask because `recall` should bring it back.
+2. **A history that lacks only its last newline changes its answer a session later.** Enter the usual hop and `power 35`, and cut one byte off the history, as a crash or an editor might. `recall` gives a power of 20.00. Type `rain 30` and quit, and the next `recall` gives 35.00, with no warning. Both were once entered, but the worksheet was left at 20.
+3. **The history isn't always where README.md says.** If `LOCALAPPDATA` is set and `XDG_STATE_HOME` isn't, it goes under `$LOCALAPPDATA`, even on Linux, and a session without that variable recalls nothing of it. And a relative `XDG_STATE_HOME`, which the XDG convention says to ignore, puts the history under the working folder.
