@@ -5,7 +5,7 @@ import server/scenarios {
   CommandResult, HostProcess, becomes_true, check_all_or_nothing, read_file,
 }
 import server/scenarios {
-  power_loss, run_command, set_disk_fault, start_command, wait_for, write_file,
+  power_loss, run_command, set_disk_fault, start_command, wait, wait_for, write_file,
 }
 import ./entries { Entries, Field, needed_fields }
 import ./examples { example_hop, long_hop }
@@ -31,6 +31,18 @@ fn type_at_terminal(lines: Str) -> CommandResult {
   app.type_text(lines + "quit\n")
   exit_code = app.wait_for_exit(1m) else panic("it has been told to quit")
   CommandResult { exit_code, stdout: app.stdout(), stderr: app.terminal_output().replace("\r", "") }
+}
+
+// A session that stays open beside others, at a terminal with no editor.
+fn open_window() -> HostProcess {
+  window = start_command("", has_piped_output: true, has_terminal: true)
+  wait_for(1s, () => window.stdout().contains("(dBm)?"))
+  window
+}
+
+fn type_into(window: HostProcess, lines: Str) {
+  window.type_text(lines)
+  wait(1s)
 }
 
 test "the worksheet asks for each entry, and then has the results" with scenarios {
@@ -517,6 +529,78 @@ test "recall brings diversity back only to an empty worksheet, as it last stood"
 }
 
 fn shown(entries: Entries) -> Text { "{entries.render()}\n{results.render(entries)}\n" }
+
+test "after two windows, recall goes on from the one that was changed last" with scenarios {
+  with_tool(() => {
+    wet_hop = Entries { ..example_hop, rain: 42 }
+    (last_lines, next_lines, recalled, verdict) = each(
+      ("rain 42\n", "", Entries { ..wet_hop, spacing: 12 }, "with 546 s a year to spare"),
+      ("rain 42\n", "power 21\n", Entries { ..wet_hop, power: 21 }, "MEETS"),
+      ("", "", Entries { ..long_hop, power: 35 }, "MISSES the 99.999 % target, by 6,472 s"),
+    )
+    first = open_window()
+    type_into(first, answers + "spacing 12\n")
+    _ = type_lines(long_answers + "power 35\n")
+    type_into(first, last_lines + "quit\n")
+
+    printed = type_lines(next_lines + "recall\n").stdout
+    expect printed.ends_with(shown(recalled)) and printed.contains(verdict)
+  })
+}
+
+const recall_again = "Type recall again to fill the blanks from earlier hops.\n"
+
+test "recall leaves the last worksheet's blanks, and a second one fills them" with scenarios {
+  with_tool(() => {
+    _ = type_lines(long_answers + "power 35\n")
+    _ = type_lines("spacing 12\n")
+    printed = type_lines("recall\nrecall\n").stdout
+    expect printed.ends_with(
+      "{Entries { spacing: 12 }.render()}\n{recall_again}Transmit power (dBm)?\n"
+        + shown(Entries { ..long_hop, power: 35, spacing: 12 })
+    )
+    expect printed.contains("MEETS the 99.999 % target, with 165 s a year to spare.")
+  })
+}
+
+test "a recall is a change, and an empty last worksheet gives the last values" with scenarios {
+  with_tool(() => {
+    _ = type_lines(long_answers + "spacing 12\n")
+    for lines in ["power 33\nrecall\n", "spacing off\n"] {
+      _ = type_lines(lines)
+      expect type_lines("recall\n").stdout.ends_with(shown(Entries { ..long_hop, power: 33 }))
+    }
+  })
+}
+
+test "a history from before worksheets were kept whole recalls what it did" with scenarios {
+  with_tool(() => {
+    _ = type_lines("")
+    write_file(history_file, """
+      power 30.00
+      tx-gain 39.00
+      rx-gain 39.00
+      tx-feeder 2.00
+      rx-feeder 2.00
+      branching 3.00
+      frequency 6.175
+      length 50.000
+      threshold -70.00
+      rain 42.00
+      roughness 4.00
+      target 99.99900
+      [spacing 12.00] spacing 12.00
+      [spacing 12.00] power 35.00
+
+      """)
+    hop = Entries { ..long_hop, spacing: 12, power: 35 }
+    expect type_lines("recall\npower 45\n").stdout.contains("{shown(hop)}Transmit power: 45.00")
+
+    printed = type_lines("recall\n").stdout
+    expect printed.ends_with(shown(Entries { ..hop, power: 45 }))
+    expect printed.words().list().join(" ").contains("Diversity improvement 200.00")
+  })
+}
 
 test "recall finds the diversity that was last turned off or opened" with scenarios {
   with_tool(() => {
