@@ -328,6 +328,43 @@ test "a hop is recalled with the diversity that it was left with, whatever was d
   ])
 }
 
+type Window = left | right
+
+// A window with no step is closed, and opened again.
+data Move { window: Window, step: Step? }
+type Moves = List<Move> where it.size <= 24
+
+// Each window first finishes and saves a hop of its own, which generated steps seldom would.
+fn first_moves(window: Window, hop: Hop, file: session_model.File) -> List<Move> {
+  (all_answers(hop) + [:save(file, true)]).map(step => Move { window, step })
+}
+
+test "windows that take turns agree with a plain model" (moves: Moves) with scenarios {
+  with_tool(() => {
+    var disk = session_model.Disk {}
+    var windows = Window.all.map(_ => (open_window(), Sitting.of(disk, [], false)))
+    for move in first_moves(:left, :example, :ridge)
+        + first_moves(:right, :other, :valley)
+        + moves {
+      edit window = windows[Int(move.window)]
+      if move.step is some(step) {
+        (window.1.disk, window.1.typed) = (disk, "")
+        window.1.carry_out(step)
+        disk = window.1.disk
+        type_into(window.0, window.1.typed)
+      } else {
+        type_into(window.0, "quit\n")
+        window = (open_window(), Sitting.of(disk, [], false))
+      }
+
+      expect window.0.stdout() == window.1.printed
+    }
+
+    expected = Sitting.of(disk, [:recall, :recall], false)
+    expect type_at_terminal(expected.typed).stdout == expected.printed
+  })
+}
+
 test "changing any one entry of a finished worksheet leaves the others alone" with scenarios {
   changes = Field.all.flat_map(field => {
     steps: List<Step> = [:set(field, :other), :show, :name(field), :answer(:example), :show]

@@ -158,6 +158,11 @@ fn Session.carry_out(edit self, command: Command) -> Outcome {
     @stored == old @stored
   }
 
+  // After every change, the history is given the worksheet as it then stands.
+  claim if succeeds and command is :enter(_, _) | :turn_off(_) | :open(_) | :recall {
+    last History.record(_, kept, _) returned _ and kept == @entries
+  }
+
   // Solving leaves all that this session or a later one would recall.
   claim if command is :solve {
     identical(@history, old @history) and History.record never called

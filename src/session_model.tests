@@ -103,19 +103,23 @@ pub type Step =
   | save(File, is_yes: Bool)
   | open(File, is_yes: Bool)
 
-// What outlasts a session. The last three of `last_entered` all come from one worksheet.
-pub data Disk { last_entered: Sheet = [none; 15], reports: Map<File, Sheet> = Map() }
+// What outlasts a session. `last_sheet` is the worksheet that was changed last, as it then stood.
+pub data Disk {
+  last_sheet: Sheet = [none; 15],
+  last_entered: Sheet = [none; 15],
+  reports: Map<File, Sheet> = Map(),
+}
 
 pub fn Disk.report(self, file: File) -> Text? { report.render(entries_of(try @reports.get(file))) }
 
-// `refusals` includes the questions that were declined.
+// `earlier` is the disk when the session began. `refusals` includes the questions that were
+// declined.
 pub data Sitting {
   is_script: Bool,
   disk: Disk,
-  earlier: Sheet,
+  earlier: Disk,
   sheet: Sheet = [none; 15],
   stored: Sheet? = none,
-  has_made_entry: Bool = false,
   editing: Int? = none,
   typed: Text = "",
   printed: Text = "",
@@ -124,35 +128,50 @@ pub data Sitting {
 }
 
 pub fn Sitting.of(disk: Disk, steps: [Step], is_script: Bool) -> Sitting {
-  var sitting = Sitting { is_script, disk, earlier: disk.last_entered }
+  var sitting = Sitting { is_script, disk, earlier: disk }
   sitting.print("Hop budget worksheet. Answer each question, or type help.")
-  if disk.last_entered.any(hop => hop is not none) {
-    sitting.print("Type recall to go on where you left off.")
-  }
+  if not is_blank(sitting.recalled()) { sitting.print("Type recall to go on where you left off.") }
 
   sitting.ask()
   for step in steps {
-    if sitting.accepts(step) {
-      sitting.editing = if step is :name(field) { Int(field) } else { none }
-    } else {
-      sitting.refusals += 1
-      lines = sitting.typed.lines()
-      if is_script and lines.last() != "n" {
-        sitting.stopped_at = lines.size
-        sitting.type_line("power 1")  // This must have no effect.
-        break
-      }
-    }
-
-    sitting.ask()
-  }
-
-  // The next session finds the diversity as this one left it, if this one made any entry.
-  if sitting.has_made_entry {
-    for at in 12..15 { sitting.disk.last_entered[at] = sitting.sheet[at] }
+    sitting.carry_out(step)
+    if sitting.stopped_at is not none { break }
   }
 
   sitting
+}
+
+pub fn Sitting.carry_out(edit self, step: Step) {
+  if @accepts(step) {
+    @editing = if step is :name(field) { Int(field) } else { none }
+    if step is :set(_, _) | :off(_) | :answer(_) | :open(_, _) | :recall {
+      @disk.last_sheet = @sheet
+    }
+  } else {
+    @refusals += 1
+    lines = @typed.lines()
+    if @is_script and lines.last() != "n" {
+      @stopped_at = lines.size
+      @type_line("power 1")  // This must have no effect.
+      return
+    }
+  }
+
+  @ask()
+}
+
+fn is_blank(sheet: Sheet) -> Bool { sheet.all(hop => hop is none) }
+
+// The worksheet as `recall` would leave it.
+fn Sitting.recalled(self) -> Sheet {
+  if is_blank(@sheet) and not is_blank(@earlier.last_sheet) { return @earlier.last_sheet }
+
+  var filled = @sheet
+  for at in 0..12 {
+    filled[at] = @sheet[at] else @earlier.last_sheet[at] else @earlier.last_entered[at]
+  }
+
+  filled
 }
 
 fn Sitting.print(edit self, line: Str) { @printed.add("{line}\n") }
@@ -207,11 +226,12 @@ fn Sitting.accepts(edit self, step: Step) -> Bool {
     }
     :recall => {
       @type_line("recall")
-      before = @sheet
-      is_empty = before.all(hop => hop is none)
-      for at in 0..if is_empty { 15 } else { 12 } { @sheet[at] = before[at] else @earlier[at] }
-      if @sheet == before { return false }
+      if @recalled() == @sheet { return false }
+      @sheet = @recalled()
       @show()
+      if @recalled() != @sheet {
+        @print("Type recall again to fill the blanks from earlier hops.")
+      }
     }
     :save(file, is_yes) => return @saves(file, is_yes)
     :open(file, is_yes) => return @opens(file, is_yes)
@@ -226,7 +246,6 @@ fn Sitting.set(edit self, at: Int, hop: Hop?) {
   was = if @sheet[at] is some(before) { " (was {changed.numbers[Int(before)]})" } else { "" }
   @sheet[at] = hop
   @disk.last_entered[at] = hop
-  @has_made_entry = true
   @print("{changed.label}: {value.trim()}{was}")
   @print_results()
 }
@@ -256,7 +275,6 @@ fn Sitting.opens(edit self, file: File, is_yes: Bool) -> Bool {
   @sheet = opened
   @stored = opened
   @disk.last_entered = opened
-  @has_made_entry = true
   @show()
   true
 }
