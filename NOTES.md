@@ -16,7 +16,7 @@
 9. At a terminal, `open` never replaces unsaved entries unless I said yes.
 10. Diversity never adds outage, never divides the multipath outage by more than 200, and never changes the received level, the fade margin or the rain outage.
 11. With or without diversity, more transmit power never adds outage, and rule 3 holds of the printed rain and multipath outages.
-12. A hop that I open, or recall on an empty worksheet, has exactly the diversity that it had when I left it.
+12. A hop that I open has exactly the diversity that it had when I saved it. On an empty worksheet, `recall` brings back the last worksheet, if that had any entry, with nothing from another hop.
 13. `solve` changes no entry, nothing that `recall` brings back, and nothing about whether the entries are unsaved.
 14. The answer of `solve` doesn't depend on the power that is entered at the time.
 
@@ -49,11 +49,12 @@
 - At a terminal, the lines of a paste are carried out in turn. If one is refused, the rest are skipped, and the worksheet says so. Lines that are joined with Alt-Enter count as a paste.
 - Where the input isn't a terminal, the first refused line ends the run, and standard error then says `hop: stopped at line N`. Every line counts, from 1, even a blank one or the answer to a question. If an overwrite fails after a yes, N is the line of the `save`. A declined overwrite doesn't end the run.
 - In such input, or within one paste, a value without an entry's name is refused straight after a blank line, even one that answered an overwrite question. A line with only spaces is blank.
-- Opening a report reads its entries, which have to be in its first 64 KB, and works the results out again. A diversity entry that it lacks is turned off. Those entries go into the history, so that `recall` goes on from them.
+- Opening a report reads its entries, which have to be in its first 64 KB, and works the results out again. A diversity entry that it lacks is turned off. Its entries count as entered, for `recall`, Up and Ctrl-R.
 - Entries are unsaved unless all fifteen equal those last saved or opened in this session, so recalled ones are unsaved too. `open` asks about them only if the input is a terminal and the report is good. Anything but yes leaves the entries and the history as they were, and skips the rest of a paste.
-- On a worksheet with none of the fifteen entries, `recall` also brings back the diversity entries as they stood, on or off, on the worksheet where an entry was last set, turned off or opened in an earlier session. On any other worksheet it leaves them alone. In a history from before diversity, they are off.
-- If `recall` brings diversity back in a session that has already turned an entry off, that hop goes into the history as an opened one does, so that the next session finds it as I left it.
-- Quitting doesn't ask about unsaved entries, since `recall` brings them back. Sessions that run at once share the history, and the last value entered wins.
+- Setting or turning off an entry, `open`, and a `recall` that isn't refused all count as changes to the worksheet, even if an entry was off already. A recall enters no value, so it leaves the last values entered, and what Up and Ctrl-R offer, as they were.
+- A `recall` that would fill nothing is refused. After one that leaves blanks which a second would fill, the results are followed by `Type recall again to fill the blanks from earlier hops.`
+- In a history from a version that didn't keep whole worksheets, the last worksheet is the last value of each of the twelve entries, with the diversity that was on at the last entry. Before there was diversity, it is off.
+- Quitting doesn't ask about unsaved entries. Sessions that run at once share the history, and each recalls it as it was when that session began.
 - If the history can't be read or written, the worksheet warns once and works without it.
 - The line editor needs a terminal for both input and output. Otherwise, as in `hop | tee log`, the questions are plain lines of the output, and Ctrl-C ends the program.
 - Without the line editor, the line after a question from `save` or `open` answers it. A line that isn't yes or no counts as no, and is then carried out as usual.

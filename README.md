@@ -12,7 +12,7 @@ Build it with `stet build`, and run `tmp/main`. It asks for twelve entries in tu
 | `power` | edit an entry's present value |
 | `spacing 12`, `spacing off` | set a diversity entry, or turn it off |
 | Up, Ctrl-R | step or search through earlier entries, from any session |
-| `recall` | fill the blank entries with the values last used in earlier sessions. On a worksheet with no entries, it also brings back the diversity as you left it |
+| `recall` | on a worksheet with no entries, bring back the last worksheet. On any other, fill the blanks from earlier hops |
 | `show` | print the entries and the results |
 | `solve` | find the lowest power at which the hop meets its target, rounded up to a half decibel, and print the notes that it would have there. It changes no entry |
 | `save ridge.txt` | save the finished worksheet as a plain report, in the working folder or below it. It asks before overwriting |
@@ -53,6 +53,8 @@ With a spacing or a separation, the results also show the unprotected multipath 
     The hop would meet the 99.995 % target at -5.00 dBm.
 
 That hop needs -5.22 dBm. The answer is always rounded up, since the hop would miss its target at the half decibel below, even where that is nearer.
+
+The last worksheet is the one that was last changed in an earlier session, as it then stood. `recall` brings it back exactly, with its diversity and with its blanks still blank. If your worksheet already has an entry, or the last one had none, `recall` fills the blanks among the twelve and leaves the diversity alone. Each blank takes its value from the last worksheet, or else the last value entered, so the result may mix hops.
 
 The guard against misplaced answers has two limits:
 - Only the line editor can tell a paste from typing, and only if the terminal marks it as one. So with `hop | tee log`, at a dumb terminal, or with `tmux paste-buffer` and no `-p`, pasted lines count as typed: a refused or blank one still shifts the later answers, and a declined `open` doesn't skip them.
@@ -99,11 +101,13 @@ The radio formulas themselves are only tested: the free-space loss, the air abso
 - A file is overwritten only after a question that names it has been answered y or yes. At a terminal, that relies on the prompt library's answer.
 - At a terminal, `open` replaces unsaved entries only after a yes. Entries are unsaved if they aren't all blank, and differ from those last saved or opened in this session. It asks at no other time, and never about a report that it can't read. If you decline, no entry changes and nothing is added to the history file.
 - A save succeeds only if the worksheet has its twelve needed entries and a file was written. The report is made from the present entries, but that it shows them and their results correctly is only tested.
+- On a worksheet with no entries, `recall` gives exactly the last worksheet that was read from the history, if that had any entry. Otherwise each blank among the twelve takes its value from that worksheet, or else the last value that was read.
+- After every change, the whole worksheet is handed to the history as it then stands.
 - The number that is shown for an entry, and the line that the history keeps for it, read back as the same value.
 - Only tested:
   - A valid save succeeds, and goes to the file that was named.
   - A report opens with the values and the diversity that were saved.
-  - Each entry is written to the history with its worksheet's diversity. `recall` fills each blank with its newest value, and finds the diversity as it was left.
+  - Each worksheet is written to the history, and a later session reads the last one and the last values from it, even with two windows open. `recall` says when to type it again.
   - A report or a history that was cut short gives no wrong value.
   - A crash or a failing disk leaves the old report or the new one.
 

@@ -159,7 +159,7 @@ const usage: List<List<Text>> = [
   ["spacing off", "turn off spacing, div-gain or separation"],
   ["show", "print the entries and the results"],
   ["solve", "find the lowest power that meets the target, in half decibels"],
-  ["recall", "fill the blank entries with the values last used in earlier sessions"],
+  ["recall", "bring back the last worksheet, or fill the blanks from earlier hops"],
   ["save FILE", "save the finished worksheet as a plain report"],
   ["open FILE", "replace the entries with those of a saved report"],
   ["Up, Ctrl-R", "step or search through earlier entries, from any session"],

@@ -94,6 +94,25 @@ pub fn Entries.without(self, field: Field) -> Entries {
   }
 }
 
+// Returns these entries with each blank among the needed ones taken from `other`.
+pub fn Entries.filled_from(self, other: Entries) -> Entries {
+  Entries {
+    ..self,
+    power: @power else other.power,
+    tx_gain: @tx_gain else other.tx_gain,
+    rx_gain: @rx_gain else other.rx_gain,
+    tx_feeder: @tx_feeder else other.tx_feeder,
+    rx_feeder: @rx_feeder else other.rx_feeder,
+    branching: @branching else other.branching,
+    frequency: @frequency else other.frequency,
+    length: @length else other.length,
+    threshold: @threshold else other.threshold,
+    rain: @rain else other.rain,
+    roughness: @roughness else other.roughness,
+    target: @target else other.target,
+  }
+}
+
 // The value that a number gives this entry, as a count of its smallest step, if it's in range.
 pub spec fn Field.units_in(self, number: Str) -> Int? {
   (units, lowest, highest) = match @quantity {
@@ -202,8 +221,6 @@ pub fn Entries.blanks(self) -> List<Field> {
 
   needed_fields.filter(field => @number(field) is none)
 }
-
-pub fn Entries.made(self) -> List<Field> { Field.all.filter(field => @number(field) is not none) }
 
 // Every entry but the diversity entries that are off.
 fn Entries.listed(self) -> List<Field> {

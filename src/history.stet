@@ -1,24 +1,27 @@
-// Keeps every entry that is made, as the line that would make it again, for later sessions.
+// Keeps every change that is made, with the worksheet as it then stood, for later sessions.
 import io
 import settings
 import extra/prompt
 import ./commands { Refusal }
 import ./entries { Entries, Field, diversity_fields, needed_fields }
 
-// `earlier` is what other sessions had entered when this one began, oldest first, and `diversity`
-// has the diversity entries of the worksheet where the last of those was entered. `file` is none
-// once the history has failed: the worksheet warns of that once, and works without it.
+// This is what other sessions had done when this one began. `earlier` has the lines that would make
+// their entries again, oldest first. `last_values` has the last value of each needed entry, from
+// whichever hop, and `last_worksheet` is the one that was changed last. `file` is none once the
+// history has failed: the worksheet warns of that once, and works without it.
 pub type History {
   file: Path?,
-  pub readonly earlier: List<Text>,
-  diversity: Entries = Entries {},
-  pub readonly has_recorded: Bool = false,
+  pub readonly earlier: List<Text> = [],
+  last_values: Entries = Entries {},
+  last_worksheet: Entries = Entries {},
 }
+
+pub type Change = entry(Field) | open | recall
 
 pub fn History.load() -> History {
   read_file() catch e {
     warn("{e}")
-    History { file: none, earlier: [] }
+    History { file: none }
   }
 }
 
@@ -34,94 +37,148 @@ fn read_file() -> History {
   History.of(file, prompt.parse_history(contents, Int.max_value()))
 }
 
-fn History.of(take file: Path?, take records: List<Text>) -> History {
-  records.retain(record => read_record(record) is not none)
-  newest = records.last() else return History { file, earlier: [] }
-  (diversity, _) = read_record(newest) else panic("only whole records are left")
-  for edit record in records {
-    if split_record(record) is (some(_), line) { record = copy line }
+fn History.of(take file: Path?, records: [Text]) -> History {
+  earlier = lines_in(records)
+  var last_values = Entries {}
+  for field in needed_fields {
+    line = earlier.last_where(line => line.cut(' ').0 == field.word) else continue
+    last_values = with_lines(last_values, line, [field]) else panic("only whole lines are loaded")
   }
 
-  History { file, earlier: records, diversity }
+  for text in reverse records {
+    record = read_record(text) else continue
+    last_worksheet = if record.needed is none {
+      record.diversity.filled_from(last_values)
+    } else {
+      record.worksheet() else continue
+    }
+
+    return History { file, earlier, last_values, last_worksheet }
+  }
+
+  History { file, earlier, last_values }
 }
 
-// Keeps the present values of these fields, or that they are off.
-pub fn History.record(edit self, entries: Entries, fields: [Field]) {
+// Leaves out a line that only repeats the one before it, with the same diversity.
+fn lines_in(records: [Text]) -> List<Text> {
+  var lines = List<Text>(), diversity = Entries {}
+  for text in records {
+    record = read_record(text) else continue
+    for line in take record.lines() {
+      if lines.last() != line or record.diversity != diversity { lines.push(line) }
+      diversity = record.diversity
+    }
+  }
+
+  lines
+}
+
+// `entries` is the worksheet as the change has left it.
+pub fn History.record(edit self, entries: Entries, change: Change) {
+  // What this session recalls stays as it was read.
+  claim @last_worksheet == old @last_worksheet and @last_values == old @last_values
+
   file = @file else return
-  @has_recorded = true
-  records = fields.flat_map(field => prompt.encode_history_entry(record_for(entries, field)))
-  io.append_lines(file, records) catch e {
+  io.append_lines(file, prompt.encode_history_entry(record_for(entries, change))) catch e {
     warn("{e}")
     @file = none
   }
 }
 
-pub fn History.can_recall(self) -> Bool {
-  @diversity != Entries {} or needed_fields.any(field => @newest_line(field) is not none)
-}
+pub fn History.can_recall(self, entries: Entries) -> Bool { @recall(entries) != entries }
 
-// Returns the entries with each blank filled by the last value that an earlier session gave it.
-// Only an empty worksheet also gets the earlier diversity, since any other may be a different hop.
+// Returns the worksheet as `recall` leaves it.
 pub fn History.recall(self, entries: Entries) -> Entries {
-  claim if succeeds { result.keeps_all_of(entries) }
+  claim result.keeps_all_of(entries)
 
-  claim if succeeds {
-    result.has_diversity_of(if entries == Entries {} { @diversity } else { entries })
+  // An empty worksheet gets the last one, with nothing from another hop. Any other may be a
+  // different hop, so it only has its blanks filled.
+  claim if entries == Entries {} and @last_worksheet != Entries {} {
+    result == @last_worksheet
+  } else {
+    result.has_diversity_of(entries) and every field: Field {
+      if not field.is_diversity() and entries.units(field) is none {
+        result.units(field) == (@last_worksheet.units(field) else @last_values.units(field))
+      }
+    }
   }
 
-  start = if entries == Entries {} { @diversity } else { entries }
-  var filled = start
-  for field in entries.blanks() {
-    invariant filled.has_diversity_of(start)
-
-    prove not field.is_diversity() and entries.units(field) is none
-
-    line = @newest_line(field) else continue
-    (_, value) = entry_in(line) else panic("only whole entries are loaded")
-    filled = commands.enter(filled, field, value)
-  }
-
-  filled
+  if entries == Entries {} and @last_worksheet != Entries {} { return @last_worksheet }
+  entries.filled_from(@last_worksheet).filled_from(@last_values)
 }
 
-fn History.newest_line(self, field: Field) -> read Text? {
-  @earlier.last_where(line => line.cut(' ').0 == field.word)
-}
-
-// A record is an entry's line, after any diversity entries that were on at the time, as in
-// `[spacing 12.00, div-gain 36.00] power 35.00`. They share a line, so that neither a crash nor
-// another session can part an entry from its diversity. And they come first, so that a record which
-// was cut short is never taken for one without them.
-fn record_for(entries: Entries, field: Field) -> Text {
-  line = line_for(entries, field) else off_line(field)
-  on = diversity_fields.filter_map(other => line_for(entries, other))
-  if on.is_empty() { line } else { "[{on.join(", ")}] {line}" }
-}
-
-// Returns what is between the record's brackets, if it has any, and its entry's line.
-fn split_record(record: Str) -> (Str?, Str) {
-  if record.strip_prefix("[") is some(rest) and rest.cut_text("] ") is (on, some(line)) {
-    return (on, line)
+// A record is the worksheet's needed entries, any diversity entries that were on, and the change:
+//
+//     (power 35.00, rain 42.00) [spacing 12.00, div-gain 36.00] power 35.00
+//
+// They share a line, so that neither a crash nor another session can part them. And the change
+// comes last, so that a record which was cut short is never taken for a smaller worksheet.
+fn record_for(entries: Entries, change: Change) -> Text {
+  needed = lines_for(entries, needed_fields).join(", ")
+  on = lines_for(entries, diversity_fields).join(", ")
+  line = match change {
+    :entry(field) => line_for(entries, field) else off_line(field)
+    :open => "open"
+    :recall => "recall"
   }
 
-  (none, record)
+  if on.is_empty() { "({needed}) {line}" } else { "({needed}) [{on}] {line}" }
 }
 
-// Returns a record's diversity entries and its line, or none if it isn't whole.
-fn read_record(record: Str) -> (Entries, Str)? {
-  (on, line) = split_record(record)
-  if entry_in(line) is none and not diversity_fields.any(field => off_line(field) == line) {
-    return none
+// `needed` is only read when it's wanted, since a history may be long. Earlier versions didn't keep
+// it, and their worksheet is the last value of each entry.
+data Record { needed: Str?, diversity: Entries, change: Str }
+
+// Returns none if the record isn't whole.
+fn read_record(text: Str) -> Record? {
+  (needed, rest) = cut_list(text, "(", ") ")
+  (on, change) = cut_list(rest, "[", "] ")
+  is_whole = needed is not none and change is "open" | "recall"
+    or entry_in(change) is not none
+    or diversity_fields.any(field => off_line(field) == change)
+  if not is_whole { return none }
+
+  diversity = try with_lines(Entries {}, on, diversity_fields)
+  Record { needed, diversity, change }
+}
+
+// Returns what is between these brackets, if the text begins with them, and the rest.
+fn cut_list(text: Str, opening: Str, closing: Str) -> (Str?, Str) {
+  if text.strip_prefix(opening) is some(inside) and inside.cut_text(closing) is (list, some(rest)) {
+    return (list, rest)
   }
 
-  var diversity = Entries {}
-  for part in (on else return (diversity, line)).split_text(", ") {
-    (field, value) = try entry_in(part)
-    if not field.is_diversity() { return none }
-    diversity = try diversity.with_entry(field, value)
+  (none, text)
+}
+
+fn Record.worksheet(self) -> Entries? {
+  with_lines(@diversity, if @needed == "" { none } else { @needed }, needed_fields)
+}
+
+// The lines that would make the change again. A recall enters nothing new, so it has none.
+fn Record.lines(self) -> List<Text> {
+  match @change {
+    "recall" => []
+    "open" => lines_for(@worksheet() else return [], Field.all)
+    else => [@change]
+  }
+}
+
+// Returns the entries with those in a list such as `power 35.00, rain 42.00` set. Returns none if
+// the list is damaged, or has an entry that isn't one of `fields`.
+fn with_lines(entries: Entries, list: Str?, fields: [Field]) -> Entries? {
+  var changed = entries
+  for line in (list else return entries).split_text(", ") {
+    (field, value) = try entry_in(line)
+    if not fields.has(field) { return none }
+    changed = try changed.with_entry(field, value)
   }
 
-  (diversity, line)
+  changed
+}
+
+fn lines_for(entries: Entries, fields: [Field]) -> List<Text> {
+  fields.filter_map(field => line_for(entries, field))
 }
 
 fn off_line(field: Field) -> Text { "{field.word} off" }

@@ -1,31 +1,37 @@
 test "an entry's line is read back whole, or not at all" (entries: Entries, field: Field) {
   line = line_for(entries, field) else return
-  history = History.of(none, [record_for(entries, field)])
+  history = History.of(none, [record_for(entries, :entry(field))])
   expect history.recall(Entries {}).number(field) == entries.number(field)
   for size in 0..line.size { expect entry_in(line[..size]) is none }
 }
 
 test "recalling takes the newest values, and only fills blanks" {
-  history = History { file: none, earlier: ["power 20.00", "rain 42.00", "power 23.00"] }
+  history = History.of(none, ["power 20.00", "rain 42.00", "power 23.00"])
   expect history.recall(Entries {}) == Entries { power: 23, rain: 42 }
   expect history.recall(Entries { rain: 5 }) == Entries { power: 23, rain: 5 }
 }
 
-fn diversity_of(entries: Entries) -> Entries {
-  Entries { spacing: entries.spacing, div_gain: entries.div_gain, separation: entries.separation }
-}
-
-test "the newest record gives its worksheet's diversity, unless it was cut short" (
+test "the newest record gives its whole worksheet, unless it was cut short" (
   before: Entries,
   after: Entries,
-  field: Field,
+  change: Change,
 ) {
-  if after.number(field) is none and not field.is_diversity() { return }
-  (older, newer) = (record_for(before, :spacing), record_for(after, field))
-  expect diversity_of(History.of(none, [older, newer]).recall(Entries {})) == diversity_of(after)
+  if change is :entry(field) and after.number(field) is none and not field.is_diversity() { return }
+  (older, newer) = (record_for(before, :recall), record_for(after, change))
+  expect History.of(none, [older, newer]).last_worksheet == after
   for size in 0..newer.size {
-    expect History.of(none, [older, newer[..size]]).recall(Entries {}) == diversity_of(before)
+    expect History.of(none, [older, newer[..size]]).recall(Entries {}) == before
   }
+}
+
+test "an earlier version's record goes on from the last values, even after a newer one" {
+  records: List<Text> = [
+    "(rain 42.00) rain 42.00",
+    "(length 5.000) [div-gain 3.00] length 5.000",
+    "[spacing 12.00] power 35.00",
+  ]
+  expect History.of(none, records).recall(Entries {})
+    == Entries { power: 35, length: 5, rain: 42, spacing: 12 }
 }
 
 test "Up offers a record's line without its diversity" {
@@ -37,7 +43,32 @@ test "Up offers a record's line without its diversity" {
   expect History.of(none, records).earlier == ["power 20.00", "power 35.00", "spacing off"]
 }
 
+test "Up offers each entry that was set or opened, and nothing for a recall" {
+  hop = Entries { power: 20, rain: 42, spacing: 12 }
+  records = [
+    record_for(hop, :open),
+    record_for(Entries { length: 5 }, :recall),
+    record_for(Entries { spacing: 12 }, :entry(:spacing)),
+    record_for(hop, :entry(:div_gain)),
+  ]
+  expect History.of(none, records).earlier
+    == ["power 20.00", "rain 42.00", "spacing 12.00", "div-gain off"]
+}
+
 test "a damaged record is skipped" {
-  record = each("[] rain 1.00", "[power 1.00] rain 1.00", "[spacing 12] rain 1.00", "power off")
-  expect History.of(none, [record]).earlier == []
+  record = each(
+    "[] rain 1.00",
+    "[power 1.00] rain 1.00",
+    "[spacing 12] rain 1.00",
+    "power off",
+    "[spacing 12.00] open",
+    "(power 1) open",
+  )
+  history = History.of(none, [record])
+  expect history.earlier == [] and not history.can_recall(Entries {})
+}
+
+test "a damaged worksheet is passed over, and never recalled in part" {
+  records: List<Text> = ["(length 5.000) length 5.000", "(power 2, rain 1.00) rain 1.00"]
+  expect History.of(none, records).recall(Entries {}) == Entries { length: 5 }
 }

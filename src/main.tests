@@ -664,7 +664,8 @@ test "of sessions that run at once, the last to make an entry decides the divers
     wait_for(1s, () => first.stdout().contains("14.53"))
     second.type_text("separation 30\n")
     wait_for(1s, () => second.stdout().contains("30.00 MHz"))
-    expect type_lines("recall\n").stdout.ends_with(shown(Entries { ..long_hop, separation: 30 }))
+    expect type_lines("recall\nrecall\n").stdout
+      .ends_with(shown(Entries { ..long_hop, separation: 30 }))
 
     first.type_text("power 35\nquit\n")
     expect first.wait_for_exit(1s) == 0
@@ -685,7 +686,7 @@ test "a session that only recalls doesn't put its diversity on another session's
 
     app.type_text("recall\nquit\n")
     expect app.wait_for_exit(1s) == 0 and app.stdout().contains("14.53")
-    expect type_lines("recall\n").stdout.ends_with(shown(example_hop))
+    expect type_lines("recall\n").stdout.ends_with(shown(Entries { ..long_hop, spacing: 12 }))
   })
 }
 
@@ -718,7 +719,7 @@ test "a history line that was cut short isn't recalled, and spoils no other" wit
     _ = type_lines("")
     write_file(history_file, "power 20.00\npower 2")
     _ = type_lines("rain 42\n")
-    expect type_lines("recall\n").stdout.contains(Entries { power: 20, rain: 42 }.render())
+    expect type_lines("recall\nrecall\n").stdout.contains(Entries { power: 20, rain: 42 }.render())
   })
 }
 
@@ -727,7 +728,7 @@ test "sessions that run at once all have their entries kept" with scenarios {
     first = start_command("", piped_input: copy "power 1\nrain 2\n".bytes)
     second = start_command("", piped_input: copy "length 3\ntarget 4\n".bytes)
     expect first.wait_for_exit(1m) == 0 and second.wait_for_exit(1m) == 0
-    expect type_lines("recall\n").stdout
+    expect type_lines("recall\nrecall\n").stdout
       .contains(Entries { power: 1, rain: 2, length: 3, target: 4 }.render())
   })
 }
@@ -764,7 +765,7 @@ test "whatever fails, recall gives only values that were entered" with scenarios
   with_tool(() => {
     _ = type_lines("power 20\nlength 10\nrain 32\n")
     _ = simulate(() => type_lines("power 123.45\nlength 678.901\n"))
-    recalled = type_lines("recall\n").stdout
+    recalled = type_lines("recall\nrecall\n").stdout
 
     before = Entries { power: 20, length: 10, rain: 32 }
     between = Entries { ..before, power: 123.45 }
@@ -795,7 +796,7 @@ test "an entry outlasts a power cut, unless the worksheet warned that it wasn't 
 test "without XDG_STATE_HOME, the history is kept under the home folder" with scenarios {
   scenarios.run(main, autostart: false, settings: ["HOME=home"], () => {
     _ = type_lines("power 20\n")
-    expect read_file("home/.local/state/hop/history") == "power 20.00\n"
+    expect read_file("home/.local/state/hop/history") == "(power 20.00) power 20.00\n"
   })
 }
 
@@ -912,6 +913,12 @@ test "at a terminal, a blank line only counts within its own paste" with scenari
   })
 }
 
+// The history's lines, without the worksheet that each begins with.
+fn kept_changes() -> Text {
+  records = read_file(history_file) else ""
+  records.lines().map(record => "{record.cut_text(") ").1 else record}\n").join("")
+}
+
 test "whichever line of a paste is refused, and why, only those before it are taken"
     with scenarios {
   with_tool(() => {
@@ -929,7 +936,7 @@ test "whichever line of a paste is refused, and why, only those before it are ta
       kept.add("{field.word} {example_hop.number(field) else panic("the example is finished")}\n")
     }
 
-    expect (read_file(history_file) else "") == kept
+    expect kept_changes() == kept
   })
 }
 
@@ -969,7 +976,7 @@ test "whatever is wrong with a column of answers, each lands in its own entry or
       _ = type_lines(column)
     }
 
-    expect (read_file(history_file) else "") == kept
+    expect kept_changes() == kept
   })
 }
 
@@ -1071,7 +1078,7 @@ test "a paste can't answer open's question, and only goes on after a yes" with s
     app = start_at_terminal()
     press(app, paste("23\nopen a.txt\ny\nlength 12\n"), replace_question)
     press(app, "n\r", "hop: the rest of the paste was skipped\nTransmit antenna gain (dBi)>")
-    expect read_file(history_file) == "power 23.00\n"
+    expect read_file(history_file) == "(power 23.00) power 23.00\n"
 
     press(app, paste("open a.txt\nlength 12\nsave b.txt\n"), replace_question)
     press(app, "y\r", "Saved b.txt.\nhop>")

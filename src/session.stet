@@ -31,7 +31,7 @@ pub fn Session.run(edit self) {
   }
 
   Console.print("Hop budget worksheet. Answer each question, or type help.")
-  if @history.can_recall() { Console.print("Type recall to go on where you left off.") }
+  if @history.can_recall(@entries) { Console.print("Type recall to go on where you left off.") }
 
   loop {
     asked = @editing else @entries.blanks().first()
@@ -158,6 +158,11 @@ fn Session.carry_out(edit self, command: Command) -> Outcome {
     @stored == old @stored
   }
 
+  // `recall` gives just what the history has, and is only refused if that would change nothing.
+  claim if command is :recall {
+    @entries == (old @history).recall(old @entries) and succeeds == (@entries != old @entries)
+  }
+
   // After every change, the history is given the worksheet as it then stands.
   claim if succeeds and command is :enter(_, _) | :turn_off(_) | :open(_) | :recall {
     last History.record(_, kept, _) returned _ and kept == @entries
@@ -190,7 +195,7 @@ fn Session.carry_out(edit self, command: Command) -> Outcome {
 fn Session.change(edit self, field: Field, changed: Entries) {
   before = @entries.number(field)
   @entries = changed
-  @history.record(@entries, [field])
+  @history.record(@entries, :entry(field))
 
   now = @entries.number(field).map(number => field.quantity.with_unit(number)) else "off"
   was = if before is some(earlier) { " (was {earlier})" } else { "" }
@@ -204,15 +209,12 @@ fn Session.recall(edit self) {
     fail Refusal { message: "no blank entry has a value to recall" }
   }
 
-  // Turning an entry off can leave the worksheet empty, with a last record that has no diversity.
-  // The next session would then recall this hop without the diversity that it's about to get.
-  made = filled.made()
-  if @history.has_recorded and @entries == Entries {} and made.any(field => field.is_diversity()) {
-    @history.record(filled, made)
-  }
-
   @entries = filled
+  @history.record(@entries, :recall)
   @show()
+  if @history.can_recall(@entries) {
+    Console.print("Type recall again to fill the blanks from earlier hops.")
+  }
 }
 
 fn Session.save(edit self, name: Str) {
@@ -233,7 +235,7 @@ fn Session.open(edit self, name: Str) {
 
   @entries = opened
   @stored = opened
-  @history.record(@entries, @entries.made())
+  @history.record(@entries, :open)
   @show()
 }
 

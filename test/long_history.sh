@@ -18,3 +18,12 @@ awk 'BEGIN {
 
 echo recall | "$PROGRAM" > out
 grep -qxF 'MEETS the 99.995 % target, with 1,167 s a year to spare.' out
+
+# A million more, each with its whole worksheet, as the program writes them today.
+printf '%s\n' recall 'power 21' 'power 20' | "$PROGRAM" > /dev/null
+yes "$(tail -n 2 state/hop/history)" | head -n 1000000 > more
+cat more >> state/hop/history
+rm more
+
+echo recall | "$PROGRAM" > out
+grep -qxF 'MEETS the 99.995 % target, with 1,167 s a year to spare.' out
