@@ -5,7 +5,7 @@ import server/scenarios {
   CommandResult, HostProcess, becomes_true, check_all_or_nothing, read_file,
 }
 import server/scenarios {
-  power_loss, run_command, set_disk_fault, start_command, wait, wait_for, write_file,
+  power_loss, remove_file, run_command, set_disk_fault, start_command, wait, wait_for, write_file,
 }
 import ./entries { Entries, Field, needed_fields }
 import ./examples { example_hop, long_hop }
@@ -1035,6 +1035,51 @@ test "open asks just when the entries aren't those last saved or opened" with sc
     )
     printed = type_at_terminal(lines + "open old.txt\n").stdout
     expect printed.ends_with("{replace_question}\n") == is_asked
+  })
+}
+
+test "open asks once another window has overwritten the only copy of a hop" with scenarios {
+  with_tool(() => {
+    app = start_at_terminal()
+    press(app, paste(answers + "power 33\nsave m.txt\n"), "Saved m.txt.\nhop>")
+    _ = type_lines(long_answers + "save m.txt\ny\n")
+
+    (answer, left) = each(("n\r", Entries { ..example_hop, power: 33 }), ("y\r", long_hop))
+    press(app, "open m.txt\r", replace_question)
+    press(app, answer, "hop>")
+    press(app, "save left.txt\r", "Saved left.txt.\nhop>")
+    expect read_file("left.txt") == report.render(left)
+  })
+}
+
+test "open asks unless the report that was last saved still holds the entries" with scenarios {
+  with_tool(() => {
+    window = open_window()
+    type_into(window, answers + "save a.txt\nsave b.txt\n")
+
+    whole = report.render(example_hop)
+    (contents, is_asked) = each<(Text?, Bool)>(
+      (none, true),
+      (some(copy whole[..500]), true),
+      (some(report.render(Entries { ..example_hop, div_gain: 36 })), true),
+      (some(whole + "Site notes\n"), false),
+      (some(whole), false),
+    )
+    if contents is some(text) { write_file("b.txt", text) } else { remove_file("b.txt") }
+
+    type_into(window, "open a.txt\n")
+    expect window.stdout()
+      .ends_with(if is_asked { "{replace_question}\n" } else { shown(example_hop) })
+  })
+}
+
+test "a script isn't asked even if its report is gone" with scenarios {
+  with_tool(() => {
+    app = start_command("")
+    type_into(app, answers + "save a.txt\nsave b.txt\n")
+    remove_file("b.txt")
+    app.type_text("open a.txt\nquit\n")
+    expect app.wait_for_exit(1s) == 0 and not app.stdout().contains("[y/N]")
   })
 }
 
