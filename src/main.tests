@@ -339,13 +339,13 @@ fn first_moves(window: Window, hop: Hop, file: session_model.File) -> List<Move>
   (all_answers(hop) + [:save(file, true)]).map(step => Move { window, step })
 }
 
-test "windows that take turns agree with a plain model" (moves: Moves) with scenarios {
+// After each move, compares all that its window has printed with the model.
+fn expect_the_model_of_windows(moves: [Move]) {
+  start = first_moves(:left, :example, :ridge) + first_moves(:right, :other, :valley)
   with_tool(() => {
     var disk = session_model.Disk {}
     var windows = Window.all.map(_ => (open_window(), Sitting.of(disk, [], false)))
-    for move in first_moves(:left, :example, :ridge)
-        + first_moves(:right, :other, :valley)
-        + moves {
+    for move in start + moves {
       edit window = windows[Int(move.window)]
       if move.step is some(step) {
         (window.1.disk, window.1.typed) = (disk, "")
@@ -363,6 +363,20 @@ test "windows that take turns agree with a plain model" (moves: Moves) with scen
     expected = Sitting.of(disk, [:recall, :recall], false)
     expect type_at_terminal(expected.typed).stdout == expected.printed
   })
+}
+
+test "windows that take turns agree with a plain model" (moves: Moves) with scenarios {
+  expect_the_model_of_windows(moves)
+}
+
+data FileMove { window: Window, is_save: Bool, file: session_model.File, is_yes: Bool }
+type FileMoves = List<FileMove> where it.size <= 12
+
+test "windows that share reports agree with a plain model" (moves: FileMoves) with scenarios {
+  expect_the_model_of_windows(moves.map(move => Move {
+    window: move.window,
+    step: if move.is_save { :save(move.file, move.is_yes) } else { :open(move.file, move.is_yes) },
+  }))
 }
 
 test "changing any one entry of a finished worksheet leaves the others alone" with scenarios {

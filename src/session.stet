@@ -141,6 +141,13 @@ fn Session.carry_out(edit self, command: Command) -> Outcome {
       or last Dialog.confirm(_, shown) returned true and shown == "Replace the unsaved entries?"
   }
 
+  // Without that yes, they have just been seen in a report, so they aren't the only copy.
+  claim if succeeds and command is :open(_) and not old @dialog.is_script {
+    old @entries == Entries {}
+      or last Dialog.confirm returned true
+      or any report_files.open(_) returned held { held == old @entries }
+  }
+
   // It asks at no other time, and only about a report that it could read.
   claim before Dialog.confirm(_, _) {
     if command is :open(_) {

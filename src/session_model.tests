@@ -119,7 +119,7 @@ pub data Sitting {
   disk: Disk,
   earlier: Disk,
   sheet: Sheet = [none; 15],
-  stored: Sheet? = none,
+  stored: (File, Sheet)? = none,
   editing: Int? = none,
   typed: Text = "",
   printed: Text = "",
@@ -259,7 +259,7 @@ fn Sitting.saves(edit self, file: File, is_yes: Bool) -> Bool {
   }
 
   @disk.reports[file] = @sheet
-  @stored = @sheet
+  @stored = (file, @sheet)
   @print("Saved {file.name}.")
   true
 }
@@ -267,13 +267,16 @@ fn Sitting.saves(edit self, file: File, is_yes: Bool) -> Bool {
 fn Sitting.opens(edit self, file: File, is_yes: Bool) -> Bool {
   @type_line("open {file.name}")
   opened = @disk.reports.get(file) else return false
-  if not @is_script and @sheet.any(hop => hop is not none) and @stored != @sheet {
+  is_saved = @stored is some((report_file, sheet))
+    and sheet == @sheet
+    and @disk.reports.get(report_file) == @sheet
+  if not @is_script and not is_blank(@sheet) and not is_saved {
     @reply("Replace the unsaved entries?", is_yes)
     if not is_yes { return false }
   }
 
   @sheet = opened
-  @stored = opened
+  @stored = (file, opened)
   @disk.last_entered = opened
   @show()
   true
