@@ -13,7 +13,7 @@
 6. A saved file is never overwritten unless I said yes.
 7. An entry that I recall, or open from a report, has exactly the value that I entered.
 8. A piped or pasted answer never lands in another entry because the line before it was refused or blank.
-9. At a terminal, `open` never replaces unsaved entries unless I said yes.
+9. At a terminal, `open` replaces my entries without a yes only if the report that I last saved or opened still holds them.
 10. Diversity never adds outage, never divides the multipath outage by more than 200, and never changes the received level, the fade margin or the rain outage.
 11. With or without diversity, more transmit power never adds outage, and rule 3 holds of the printed rain and multipath outages.
 12. A hop that I open has exactly the diversity that it had when I saved it. On an empty worksheet, `recall` brings back the last worksheet, if that had any entry, with nothing from another hop.
@@ -50,7 +50,7 @@
 - Where the input isn't a terminal, the first refused line ends the run, and standard error then says `hop: stopped at line N`. Every line counts, from 1, even a blank one or the answer to a question. If an overwrite fails after a yes, N is the line of the `save`. A declined overwrite doesn't end the run.
 - In such input, or within one paste, a value without an entry's name is refused straight after a blank line, even one that answered an overwrite question. A line with only spaces is blank.
 - Opening a report reads its entries, which have to be in its first 64 KB, and works the results out again. A diversity entry that it lacks is turned off. Its entries count as entered, for `recall`, Up and Ctrl-R.
-- Entries are unsaved unless all fifteen equal those last saved or opened in this session, so recalled ones are unsaved too. `open` asks about them only if the input is a terminal and the report is good. Anything but yes leaves the entries and the history as they were, and skips the rest of a paste.
+- Entries are unsaved unless all fifteen equal those last saved or opened in this session, and that report can still be read and still holds them. So recalled ones are unsaved too. `open` asks about them only if the input is a terminal and the report is good. Anything but yes leaves the entries and the history as they were, and skips the rest of a paste.
 - Setting or turning off an entry, `open`, and a `recall` that isn't refused all count as changes to the worksheet, even if an entry was off already. A recall enters no value, so it leaves the last values entered, and what Up and Ctrl-R offer, as they were.
 - A `recall` that would fill nothing is refused. After one that leaves blanks which a second would fill, the results are followed by `Type recall again to fill the blanks from earlier hops.`
 - In a history from a version that didn't keep whole worksheets, the last worksheet is the last value of each of the twelve entries, with the diversity that was on at the last entry. Before there was diversity, it is off.

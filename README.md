@@ -16,7 +16,7 @@ Build it with `stet build`, and run `tmp/main`. It asks for twelve entries in tu
 | `show` | print the entries and the results |
 | `solve` | find the lowest power at which the hop meets its target, rounded up to a half decibel, and print the notes that it would have there. It changes no entry |
 | `save ridge.txt` | save the finished worksheet as a plain report, in the working folder or below it. It asks before overwriting |
-| `open ridge.txt` | replace the entries with those of a saved report. At a terminal, it asks before replacing unsaved ones |
+| `open ridge.txt` | replace the entries with those of a saved report. At a terminal, it asks first, unless the report that you last saved or opened still holds them |
 | `help` | list the entries, with their units and ranges |
 | `quit`, Ctrl-D | leave |
 
@@ -99,7 +99,7 @@ The radio formulas themselves are only tested: the free-space loss, the air abso
 
 **Saving and recalling**
 - A file is overwritten only after a question that names it has been answered y or yes. At a terminal, that relies on the prompt library's answer.
-- At a terminal, `open` replaces unsaved entries only after a yes. Entries are unsaved if they aren't all blank, and differ from those last saved or opened in this session. It asks at no other time, and never about a report that it can't read. If you decline, no entry changes and nothing is added to the history file.
+- At a terminal, `open` replaces unsaved entries only after a yes. Entries that aren't all blank are unsaved unless they equal those last saved or opened in this session, and `open` has just read them from that report again. It asks at no other time, and never about a report that it can't read. If you decline, no entry changes and nothing is added to the history file.
 - A save succeeds only if the worksheet has its twelve needed entries and a file was written. The report is made from the present entries, but that it shows them and their results correctly is only tested.
 - On a worksheet with no entries, `recall` gives exactly the last worksheet that was read from the history, if that had any entry. Otherwise each blank among the twelve takes its value from that worksheet, or else the last value that was read.
 - After every change, the whole worksheet is handed to the history as it then stands.

@@ -15,9 +15,12 @@ pub type Session {
   history: History,
   entries: Entries = Entries {},
   editing: Field? = none,
-  stored: Entries? = none,
+  stored: Stored? = none,
   pub readonly has_refused: Bool = false,
 }
+
+// A report's name, and the entries that it held at the time.
+data Stored { name: Text, entries: Entries }
 
 pub fn Session.new() -> Session {
   kept = History.load()
@@ -131,36 +134,39 @@ fn Session.carry_out(edit self, command: Command) -> Outcome {
 
   // Opening a report leaves nothing of the hop before it.
   claim if succeeds and command is :open(typed) {
-    last report_files.open(name) returned opened and name == typed and @entries == opened
+    any report_files.open(name) returned opened { name == typed and @entries == opened }
   }
 
-  // At a terminal, unsaved entries are only replaced after a yes.
+  // At a terminal, entries are only replaced after a yes, or if the report that was last saved or
+  // opened has just been seen to hold them still.
   claim if succeeds and command is :open(_) and not old @dialog.is_script {
     old @entries == Entries {}
-      or old @stored == old @entries
+      or old @stored is some(stored)
+        and stored.entries == old @entries
+        and last report_files.open(name) returned held
+        and name == stored.name
+        and held == old @entries
       or last Dialog.confirm(_, shown) returned true and shown == "Replace the unsaved entries?"
-  }
-
-  // Without that yes, they have just been seen in a report, so they aren't the only copy.
-  claim if succeeds and command is :open(_) and not old @dialog.is_script {
-    old @entries == Entries {}
-      or last Dialog.confirm returned true
-      or any report_files.open(_) returned held { held == old @entries }
   }
 
   // It asks at no other time, and only about a report that it could read.
   claim before Dialog.confirm(_, _) {
-    if command is :open(_) {
-      report_files.open returned _
+    if command is :open(typed) {
+      any report_files.open(name) returned _ { name == typed }
         and not old @dialog.is_script
         and old @entries != Entries {}
-        and old @stored != old @entries
+        and if old @stored is some(stored) and stored.entries == old @entries {
+          report_files.open(name: stored.name) failed Refusal
+            or last report_files.open(name) returned held
+              and name == stored.name
+              and held != old @entries
+        }
     }
   }
 
   // Entries only count as stored once they really have been saved or opened.
-  claim if succeeds and command is :save(_) | :open(_) {
-    @stored == @entries
+  claim if succeeds and command is :save(name) | :open(name) {
+    @stored is some(stored) and stored.name == name and stored.entries == @entries
   } else {
     @stored == old @stored
   }
@@ -226,14 +232,15 @@ fn Session.recall(edit self) {
 
 fn Session.save(edit self, name: Str) {
   report_files.save(@entries, name, edit @dialog)
-  @stored = @entries
+  @stored = Stored { name, entries: @entries }
   Console.print("Saved {printf.replace_control_chars(name)}.")
 }
 
 fn Session.open(edit self, name: Str) {
   opened = report_files.open(name)
-  is_unsaved = @entries != Entries {} and @stored != @entries
-  if is_unsaved and not @dialog.is_script and not @dialog.confirm("Replace the unsaved entries?") {
+  if not @dialog.is_script
+      and @is_unsaved()
+      and not @dialog.confirm("Replace the unsaved entries?") {
     fail Refusal {
       message: "nothing was opened, and the entries are as they were",
       is_declined: true,
@@ -241,9 +248,19 @@ fn Session.open(edit self, name: Str) {
   }
 
   @entries = opened
-  @stored = opened
+  @stored = Stored { name, entries: opened }
   @history.record(@entries, :open)
   @show()
+}
+
+// The report is read again, since another window or program may have changed it.
+fn Session.is_unsaved(self) -> Bool {
+  if @entries == Entries {} { return false }
+  stored = @stored else return true
+  if stored.entries != @entries { return true }
+
+  held = report_files.open(stored.name) catch Refusal { .. } { return true }
+  held != @entries
 }
 
 fn Session.show(self) {
