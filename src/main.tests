@@ -737,6 +737,28 @@ test "a history line that was cut short isn't recalled, and spoils no other" wit
   })
 }
 
+test "an entry that lost only its newline is recalled alike by every later session" with scenarios {
+  with_tool(() => {
+    _ = type_lines(answers + "power 35\n")
+    whole = read_file(history_file) else panic("the entries have been kept")
+    cut = whole[..whole.size - 1]
+
+    write_file(history_file, cut)
+    first = type_lines("recall\nrain 30\n").stdout
+    hop = [example_hop, Entries { ..example_hop, power: 35 }].filter(
+      hop => first.contains(shown(hop))
+    )
+    expect hop.size == 1
+
+    expected = shown(Entries { ..hop[0], rain: 30 })
+    expect type_lines("recall\n").stdout.ends_with(expected)
+
+    write_file(history_file, cut)
+    _ = type_lines("rain 30\n")
+    expect type_lines("recall\nrecall\n").stdout.ends_with(expected)
+  })
+}
+
 test "sessions that run at once all have their entries kept" with scenarios {
   with_tool(() => {
     first = start_command("", piped_input: copy "power 1\nrain 2\n".bytes)
