@@ -759,6 +759,30 @@ test "an entry that lost only its newline is recalled alike by every later sessi
   })
 }
 
+// What sessions recall from this history, both at once and after each kind of later change.
+fn recalled_from(contents: Str) -> List<Text> {
+  ["", "rain 30\n", "spacing off\n", "recall\n"].map(lines => {
+    write_file(history_file, contents)
+    _ = type_lines(lines)
+    type_lines("recall\nrecall\n").stdout
+  })
+}
+
+test "wherever a change is cut short, it counts for every later session or for none" (lost: u8)
+    with scenarios {
+  with_tool(() => {
+    write_file("a.txt", report.render(Entries { ..long_hop, separation: 30 }))
+    _ = type_lines("length 10\nspacing 12\npower 20\n")
+    _ = type_lines(each("power 35\n", "div-gain 3\n", "spacing off\n", "open a.txt\n", "recall\n"))
+
+    whole = read_file(history_file) else panic("the changes have been kept")
+    start = whole.trim_end().find_last('\n') else panic("there are several changes")
+    (before, change) = (whole[..start + 1], whole[start + 1..])
+    recalled = recalled_from(before + change[..change.size - 1 - Int(lost) % change.size])
+    expect recalled == recalled_from(before) or recalled == recalled_from(whole)
+  })
+}
+
 test "sessions that run at once all have their entries kept" with scenarios {
   with_tool(() => {
     first = start_command("", piped_input: copy "power 1\nrain 2\n".bytes)
