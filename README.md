@@ -108,7 +108,7 @@ The radio formulas themselves are only tested: the free-space loss, the air abso
   - A valid save succeeds, and goes to the file that was named.
   - A report opens with the values and the diversity that were saved.
   - Each worksheet is written to the history, and a later session reads the last one and the last values from it, even with two windows open. `recall` says when to type it again.
-  - A report or a history that was cut short gives no wrong value.
+  - A report or a history that was cut short gives no wrong value, and a change that was cut short counts for every later session or for none.
   - A crash or a failing disk leaves the old report or the new one.
 
 **Checked at run time:** that each formula's answer is a number in its range. The program stops if it isn't, and the proofs don't rule that out. Tests try the corners of the entries' ranges.

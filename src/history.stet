@@ -1,7 +1,6 @@
 // Keeps every change that is made, with the worksheet as it then stood, for later sessions.
 import io
 import settings
-import extra/prompt
 import ./commands { Refusal }
 import ./entries { Entries, Field, diversity_fields, needed_fields }
 
@@ -34,10 +33,12 @@ fn read_file() -> History {
 
   file: Path = "{folder}/history"
   contents = io.read(file) catch io.Error { reason: :missing, .. } { [] }
-  History.of(file, prompt.parse_history(contents, Int.max_value()))
+
+  // The last line counts even without its newline, since the next record to be added supplies one.
+  History.of(file, contents.split('\n').filter_map(line => line.utf8()?.trim_suffix("\r")))
 }
 
-fn History.of(take file: Path?, records: [Text]) -> History {
+fn History.of(take file: Path?, records: [Str]) -> History {
   earlier = lines_in(records)
   var last_values = Entries {}
   for field in needed_fields {
@@ -60,7 +61,7 @@ fn History.of(take file: Path?, records: [Text]) -> History {
 }
 
 // Leaves out a line that only repeats the one before it, with the same diversity.
-fn lines_in(records: [Text]) -> List<Text> {
+fn lines_in(records: [Str]) -> List<Text> {
   var lines = List<Text>(), diversity = Entries {}
   for text in records {
     record = read_record(text) else continue
@@ -79,7 +80,7 @@ pub fn History.record(edit self, entries: Entries, change: Change) {
   claim @last_worksheet == old @last_worksheet and @last_values == old @last_values
 
   file = @file else return
-  io.append_lines(file, prompt.encode_history_entry(record_for(entries, change))) catch e {
+  io.append_lines(file, "{record_for(entries, change)}\n") catch e {
     warn("{e}")
     @file = none
   }

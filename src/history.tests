@@ -25,7 +25,7 @@ test "the newest record gives its whole worksheet, unless it was cut short" (
 }
 
 test "an earlier version's record goes on from the last values, even after a newer one" {
-  records: List<Text> = [
+  records: List<Str> = [
     "(rain 42.00) rain 42.00",
     "(length 5.000) [div-gain 3.00] length 5.000",
     "[spacing 12.00] power 35.00",
@@ -35,11 +35,7 @@ test "an earlier version's record goes on from the last values, even after a new
 }
 
 test "Up offers a record's line without its diversity" {
-  records: List<Text> = [
-    "power 20.00",
-    "[spacing 12.00] power 35.00",
-    "[div-gain 3.00] spacing off",
-  ]
+  records: List<Str> = ["power 20.00", "[spacing 12.00] power 35.00", "[div-gain 3.00] spacing off"]
   expect History.of(none, records).earlier == ["power 20.00", "power 35.00", "spacing off"]
 }
 
@@ -69,6 +65,6 @@ test "a damaged record is skipped" {
 }
 
 test "a damaged worksheet is passed over, and never recalled in part" {
-  records: List<Text> = ["(length 5.000) length 5.000", "(power 2, rain 1.00) rain 1.00"]
+  records: List<Str> = ["(length 5.000) length 5.000", "(power 2, rain 1.00) rain 1.00"]
   expect History.of(none, records).recall(Entries {}) == Entries { length: 5 }
 }

@@ -728,6 +728,14 @@ test "a history from before diversity is recalled without any" with scenarios {
   })
 }
 
+test "a history that an editor gave CR LF endings is still recalled" with scenarios {
+  with_tool(() => {
+    _ = type_lines("")
+    write_file(history_file, "power 20.00\r\nrain 42.00" + each("\r\n", "\r"))
+    expect type_lines("recall\n").stdout.contains(Entries { power: 20, rain: 42 }.render())
+  })
+}
+
 test "a history line that was cut short isn't recalled, and spoils no other" with scenarios {
   with_tool(() => {
     _ = type_lines("")
