@@ -477,6 +477,16 @@ test "a file is overwritten after a yes, and only then" with scenarios {
   })
 }
 
+test "a folder's name is refused with no question" with scenarios {
+  with_tool(() => {
+    write_file("d/a.txt", "precious")
+    run = type_lines(answers + "save d\ny\n")
+    expect run.stderr == "hop: can't save d: it's a folder\nhop: stopped at line 13\n"
+    expect run.exit_code == 1 and not run.stdout.contains("[y/N]")
+    expect read_file("d/a.txt") == "precious"
+  })
+}
+
 test "a no to the overwrite question isn't also taken as a command" with scenarios {
   with_tool(() => {
     write_file("a.txt", "precious")
