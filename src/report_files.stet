@@ -28,6 +28,13 @@ pub fn save(entries: Entries, name: Str, edit user: Dialog) {
     question == "{name} exists. Overwrite it?" and last save_if_new returned false
   }
 
+  // It's only asked about an ordinary file, since nothing else would be overwritten after a yes.
+  claim before Dialog.confirm(_, _) {
+    last io.stat_no_follow(looked_at) returned found
+      and identical(looked_at, path_of(name))
+      and if found is some(stat) { stat.kind is :file }
+  }
+
   commands.check_finished(entries)
   path = path_of(name)
   text = report.render(entries)
