@@ -44,7 +44,8 @@
 - A note also follows the results when the margin is under 15 dB, and when the rain outage is beyond its model: over 100 GHz, over 60 km, or outside 0.001 % to 1 % of the year. Each waits for the figure that it is about, and only one of the rain model's limits is named. A rain rate of 0 gets no note about rain, and a hop with no margin gets a note that says so in place of those about its outages.
 - The notes about diversity come last. With its two rows and a fade margin above zero, one says that the improvement is extrapolated over 11 GHz, or else over a spacing of 15 m. Whenever `div-gain` is on and `spacing` is off, one says that it has no effect.
 - `solve` gives the lowest half decibel, from -200 to 200 dBm, at which the hop meets its target. The notes that the results would have at that power follow, with no blank line after them. If no power will do, it prints one line with no notes, and that isn't a refusal.
-- A file's name is the rest of the line, with any spaces or quotes in it. A symbolic link is never saved over, and is only opened if it stays inside the working folder.
+- A file's name is the rest of the line, with any spaces or quotes in it. A symbolic link is only opened if it stays inside the working folder.
+- `save` only overwrites an ordinary file. It refuses anything else at once, with no question, and says if it is a folder, a symbolic link or a named pipe.
 - When an entry is being edited, Ctrl-C or a blank line leaves it as it was.
 - At a terminal, the lines of a paste are carried out in turn. If one is refused, the rest are skipped, and the worksheet says so. Lines that are joined with Alt-Enter count as a paste.
 - Where the input isn't a terminal, the first refused line ends the run, and standard error then says `hop: stopped at line N`. Every line counts, from 1, even a blank one or the answer to a question. If an overwrite fails after a yes, N is the line of the `save`. A declined overwrite doesn't end the run.

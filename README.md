@@ -99,6 +99,7 @@ The radio formulas themselves are only tested: the free-space loss, the air abso
 
 **Saving and recalling**
 - A file is overwritten only after a question that names it has been answered y or yes. At a terminal, that relies on the prompt library's answer.
+- That question is never asked about a name that has just been seen to be a folder, a link, a pipe or anything else but an ordinary file. The wording of the refusal is only tested.
 - At a terminal, `open` replaces unsaved entries only after a yes. Entries that aren't all blank are unsaved unless they equal those last saved or opened in this session, and `open` has just read them from that report again. It asks at no other time, and never about a report that it can't read. If you decline, no entry changes and nothing is added to the history file.
 - A save succeeds only if the worksheet has its twelve needed entries and a file was written. The report is made from the present entries, but that it shows them and their results correctly is only tested.
 - On a worksheet with no entries, `recall` gives exactly the last worksheet that was read from the history, if that had any entry. Otherwise each blank among the twelve takes its value from that worksheet, or else the last value that was read.

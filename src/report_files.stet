@@ -1,5 +1,6 @@
 // Saves and opens reports in the working folder, or below it.
 import io
+import system { FileKind }
 import ./commands { Refusal }
 import ./dialog { Dialog }
 import ./entries { Entries, Field }
@@ -41,6 +42,11 @@ pub fn save(entries: Entries, name: Str, edit user: Dialog) {
 
   // Trying the name, and not looking first, also protects a file that has only just appeared.
   if save_if_new(path, name, text) { return }
+  found = io.stat_no_follow(path) catch e { fail cannot("save", name, "{e.reason}") }
+  if found is some(stat) and stat.kind is not :file {
+    fail cannot("save", name, "it's {describe(stat.kind)}")
+  }
+
   if not user.confirm("{name} exists. Overwrite it?") {
     fail Refusal { message: "nothing was saved, and {name} is as it was", is_declined: true }
   }
@@ -55,6 +61,13 @@ fn save_if_new(path: Path, name: Str, text: Str) -> Bool {
   }
 
   true
+}
+
+table describe(kind: FileKind) -> Str {
+  :folder => "a folder"
+  :link   => "a symbolic link"
+  :pipe   => "a named pipe"
+  else    => "not an ordinary file"
 }
 
 pub fn open(name: Str) -> Entries {
