@@ -37,3 +37,16 @@ rmdir folder
 { cat answers; echo 'save file'; echo y; } | "$PROGRAM" > out
 grep -qxF 'file exists. Overwrite it? [y/N]' out
 grep -qxF 'Saved file.' out
+
+# Neither a report nor the history is waited for, if it's a pipe.
+status=0
+echo 'open pipe' | timeout 20 "$PROGRAM" > out 2>&1 || status=$?
+test "$status" = 1 || { echo "expected exit code 1 for open, but got $status"; exit 1; }
+
+rm state/hop/history
+mkfifo state/hop/history
+timeout 20 "$PROGRAM" < answers > out 2> errors || { echo "exit code $? with a pipe"; exit 1; }
+grep -qxF 'MEETS the 99.995 % target, with 1,138 s a year to spare.' out
+grep -qF "hop: entries aren't being kept for later sessions: " errors
+test "$(grep -c '' errors)" = 1
+test -p state/hop/history
