@@ -57,7 +57,7 @@
 - In a history from a version that didn't keep whole worksheets, the last worksheet is the last value of each of the twelve entries, with the diversity that was on at the last entry. Before there was diversity, it is off.
 - Quitting doesn't ask about unsaved entries. Sessions that run at once share the history, and each recalls it as it was when that session began.
 - A change that the history holds all of but its newline counts. One that was cut any shorter never does.
-- If the history can't be read or written, the worksheet warns once and works without it.
+- If the history isn't an ordinary file, or can't be read or written, the worksheet warns once and works without it.
 - The line editor needs a terminal for both input and output. Otherwise, as in `hop | tee log`, the questions are plain lines of the output, and Ctrl-C ends the program.
 - Without the line editor, the line after a question from `save` or `open` answers it. A line that isn't yes or no counts as no, and is then carried out as usual.
 - The exit code is 1 if input that isn't from a terminal had a line refused or a save declined, 2 for a wrong argument or input that can't be read, 101 for output that can't be written, 141 for an output pipe that was closed, and otherwise 0.

@@ -1,4 +1,5 @@
 // Keeps every change that is made, with the worksheet as it then stood, for later sessions.
+import file_details
 import io
 import settings
 import ./commands { Refusal }
@@ -32,7 +33,10 @@ fn read_file() -> History {
   io.make_private_folders(folder)
 
   file: Path = "{folder}/history"
-  contents = io.read(file) catch io.Error { reason: :missing, .. } { [] }
+  contents = file_details.open_regular_file(file)
+      .read_all() catch io.Error { reason: :missing, .. } {
+    []
+  }
 
   // The last line counts even without its newline, since the next record to be added supplies one.
   History.of(file, contents.split('\n').filter_map(line => line.utf8()?.trim_suffix("\r")))
