@@ -1,8 +1,7 @@
 # Notes
 
 ## Open questions
-- **May `solve` always round up?** Its ticket asks for the nearest half decibel. But when that is the lower one, the hop misses its target there, and rule 4 forbids saying that it would meet it. The long hop with `threshold -70.25` needs 48.10 dBm, and at 48.00 it misses by 7 s a year. So `solve` gives 48.50. Wherever the nearest half decibel meets the target, as in all of the ticket's cases, that is the answer.
-- **Are the constants right?** Those for rain, multipath, diversity and the air's absorption, and the tests' reference values, haven't been compared with the recommendations. Compare them before a real route depends on them.
+None.
 
 ## Rules that must always hold
 1. The path loss is exactly the sum of the two rows above it. The received level is the transmit power plus the gains, minus the losses and all of that path loss, to the hundredth of a decibel.
@@ -43,7 +42,7 @@
 - When the two antenna gains add up to more than the printed free-space loss, the first note says that the path is too short. It waits only for those gains and that loss, and changes no figure.
 - A note also follows the results when the margin is under 15 dB, and when the rain outage is beyond its model: over 100 GHz, over 60 km, or outside 0.001 % to 1 % of the year. Each waits for the figure that it is about, and only one of the rain model's limits is named. A rain rate of 0 gets no note about rain, and a hop with no margin gets a note that says so in place of those about its outages.
 - The notes about diversity come last. With its two rows and a fade margin above zero, one says that the improvement is extrapolated over 11 GHz, or else over a spacing of 15 m. Whenever `div-gain` is on and `spacing` is off, one says that it has no effect.
-- `solve` gives the lowest half decibel, from -200 to 200 dBm, at which the hop meets its target. The notes that the results would have at that power follow, with no blank line after them. If no power will do, it prints one line with no notes, and that isn't a refusal.
+- `solve` gives the lowest half decibel, from -200 to 200 dBm, at which the hop meets its target, even where the one below is nearer to what it needs. The notes that the results would have at that power follow, with no blank line after them. If no power will do, it prints one line with no notes, and that isn't a refusal.
 - A file's name is the rest of the line, with any spaces or quotes in it. A symbolic link is only opened if it stays inside the working folder.
 - `save` only overwrites an ordinary file. It refuses anything else at once, with no question, and says if it is a folder, a symbolic link or a named pipe.
 - When an entry is being edited, Ctrl-C or a blank line leaves it as it was.

@@ -16,7 +16,7 @@ Build it with `stet build`, and run `tmp/main`. It asks for twelve entries in tu
 | `show` | print the entries and the results |
 | `solve` | find the lowest power at which the hop meets its target, rounded up to a half decibel, and print the notes that it would have there. It changes no entry |
 | `save ridge.txt` | save the finished worksheet as a plain report, in the working folder or below it. It asks before overwriting |
-| `open ridge.txt` | replace the entries with those of a saved report. At a terminal, it asks first, unless the report that you last saved or opened still holds them |
+| `open ridge.txt` | replace the entries with those of a saved report. At a terminal, it asks before replacing any, unless the report that you last saved or opened still holds them |
 | `help` | list the entries, with their units and ranges |
 | `quit`, Ctrl-D | leave |
 
@@ -60,7 +60,9 @@ The guard against misplaced answers has two limits:
 - Only the line editor can tell a paste from typing, and only if the terminal marks it as one. So with `hop | tee log`, at a dumb terminal, or with `tmux paste-buffer` and no `-p`, pasted lines count as typed: a refused or blank one still shifts the later answers, and a declined `open` doesn't skip them.
 - A blank line holds back only the next line. Piping in `20`, a blank line, `rx-gain 42` and `0.5` takes 0.5 as the transmit gain, which is still being asked for.
 
-Path loss is the free-space loss plus the air absorption. The absorption is an approximation for sea level, 15 °C and 7.5 g/m³ of water vapor. Rain follows ITU-R P.838-3 and P.530-17, multipath follows Barnett-Vigants, and diversity follows Vigants. NOTES.md lists what those assume. Entries are kept for later sessions in `hop/history`, under `$XDG_STATE_HOME` or else `~/.local/state`.
+Path loss is the free-space loss plus the air absorption. The absorption is an approximation for sea level, 15 °C and 7.5 g/m³ of water vapor. Rain follows ITU-R P.838-3 and P.530-17, multipath follows Barnett-Vigants, and diversity follows Vigants. NOTES.md lists what those assume. **The constants haven't been compared with the recommendations,** and nor have the tests' reference values. Compare them before a real route depends on them.
+
+Worksheets are kept for later sessions in `hop/history`, under `$XDG_STATE_HOME`. If that is unset or empty, it's under `$LOCALAPPDATA`, on any system and not just Windows. If that is unset or empty too, it's under `~/.local/state`. A session only recalls from the place that its own variables choose.
 
 ## What is proved, and what is tested
 These rules are proved for all entries, apart from what is marked as only tested.

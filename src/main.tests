@@ -878,6 +878,15 @@ test "without XDG_STATE_HOME, the history is kept under the home folder" with sc
   })
 }
 
+test "LOCALAPPDATA decides where the history is, unless XDG_STATE_HOME does" with scenarios {
+  (state_setting, folder) = each(("XDG_STATE_HOME=", "local"), ("XDG_STATE_HOME=state", "state"))
+  settings: List<Text> = [state_setting, "LOCALAPPDATA=local", "HOME=home"]
+  scenarios.run(main, autostart: false, settings: settings, () => {
+    _ = type_lines("power 20\n")
+    expect read_file("{folder}/hop/history") == "(power 20.00) power 20.00\n"
+  })
+}
+
 const up = "\u{1b}[A"
 const backspace = "\u{7f}"
 const control_c = "\u{3}"
