@@ -33,14 +33,14 @@ fn read_file() -> History {
   io.make_private_folders(folder)
 
   file: Path = "{folder}/history"
-  contents = file_details.open_regular_file(file)
-      .read_all() catch io.Error { reason: :missing, .. } {
-    []
-  }
+  contents = read_regular_file(file) catch io.Error { reason: :missing, .. } { [] }
 
   // The last line counts even without its newline, since the next record to be added supplies one.
   History.of(file, contents.split('\n').filter_map(line => line.utf8()?.trim_suffix("\r")))
 }
+
+// A plain read would wait for ever on a named pipe.
+fn read_regular_file(path: Path) -> List<u8> { file_details.open_regular_file(path).read_all() }
 
 fn History.of(take file: Path?, records: [Str]) -> History {
   earlier = lines_in(records)
@@ -156,6 +156,7 @@ fn cut_list(text: Str, opening: Str, closing: Str) -> (Str?, Str) {
   (none, text)
 }
 
+// Returns none if the needed entries are damaged.
 fn Record.worksheet(self) -> Entries? {
   with_lines(@diversity, if @needed == "" { none } else { @needed }, needed_fields)
 }
