@@ -1,49 +1,17 @@
 // These tests run the real main on a simulated machine.
 import system
-import extra/tui
-import server/scenarios {
-  CommandResult, HostProcess, becomes_true, check_all_or_nothing, read_file,
-}
-import server/scenarios {
-  power_loss, remove_file, run_command, set_disk_fault, start_command, wait, wait_for, write_file,
-}
+import server/scenarios { check_all_or_nothing, power_loss, read_file, remove_file, run_command }
+import server/scenarios { set_disk_fault, start_command, wait_for, write_file }
 import ./entries { Entries, Field, needed_fields }
 import ./examples { example_hop, long_hop }
 import ./report
 import ./results
 import ./session_model { Hop, Sitting, Step }
-
-// The example hop's entries, in the order that they are asked for.
-const answers = "20\n38.5\n42\n0.5\n0.75\n1.5\n18\n10\n-75\n32\n1\n99.995\n"
-const long_answers = "30\n39\n39\n2\n2\n3\n6.175\n50\n-70\n42\n4\n99.999\n"
-
-const history_file = "state/hop/history"
-
-fn with_tool(scene: fn()) {
-  scenarios.run(main, autostart: false, settings: ["XDG_STATE_HOME=state"], scene)
-}
-
-fn type_lines(lines: Str) -> CommandResult { run_command("", input: lines) }
-
-// Types the lines at a terminal whose output is piped on, so that there is no editor.
-fn type_at_terminal(lines: Str) -> CommandResult {
-  app = start_command("", has_piped_output: true, has_terminal: true)
-  app.type_text(lines + "quit\n")
-  exit_code = app.wait_for_exit(1m) else panic("it has been told to quit")
-  CommandResult { exit_code, stdout: app.stdout(), stderr: app.terminal_output().replace("\r", "") }
-}
-
-// A session that stays open beside others, at a terminal with no editor.
-fn open_window() -> HostProcess {
-  window = start_command("", has_piped_output: true, has_terminal: true)
-  wait_for(1s, () => window.stdout().contains("(dBm)?"))
-  window
-}
-
-fn type_into(window: HostProcess, lines: Str) {
-  window.type_text(lines)
-  wait(1s)
-}
+import ./end_to_end/harness { answers, history_file, long_answers, shown, type_lines }
+import ./end_to_end/harness { with_environment, with_tool }
+import ./end_to_end/terminals { backspace, control_c, control_d, paste, press, screen }
+import ./end_to_end/terminals { start_in_editor, start_without_editor, type_into }
+import ./end_to_end/terminals { type_without_editor, up }
 
 test "the worksheet asks for each entry, and then has the results" with scenarios {
   with_tool(() => {
@@ -108,13 +76,13 @@ test "a refused line changes nothing, and a script is told of it" with scenarios
     lines = answers + "power 2o\n25\nshow\n"
     expect type_lines(lines).exit_code == 1
 
-    run = type_at_terminal(lines)
+    run = type_without_editor(lines)
     expect run.stderr == """
       hop: power takes a number from -200 to 200 dBm, in steps of 0.01, not "2o"
       hop: say which entry to change, as in: power 23
 
       """
-    expect run.stdout.ends_with("{example_hop.render()}\n{results.render(example_hop)}\n")
+    expect run.stdout.ends_with(shown(example_hop))
   })
 }
 
@@ -139,7 +107,7 @@ test "a diversity entry is refused as any other is, and no other can be turned o
     expect piped.exit_code == 1 and piped.stderr.ends_with("\"\nhop: stopped at line 14\n")
 
     hop = Entries { ..long_hop, spacing: 10 }
-    expect type_at_terminal(lines).stdout.ends_with("{hop.render()}\n{results.render(hop)}\n")
+    expect type_without_editor(lines).stdout.ends_with(shown(hop))
   })
 }
 
@@ -202,9 +170,10 @@ test "an overwrite that fails stops a script at its save, and not at the yes" wi
 
 test "a refused answer is asked for again, and a blank one keeps the entry" with scenarios {
   with_tool(() => {
-    expect type_at_terminal(answers + "length\n0\n12\n").stdout.contains("12.000 km (was 10.000)")
+    expect type_without_editor(answers + "length\n0\n12\n").stdout
+      .contains("12.000 km (was 10.000)")
     expect type_lines(answers + "length\n\n12\n").exit_code == 1
-    expect type_at_terminal(answers + "length\n\n12\n").stderr.contains("say which entry")
+    expect type_without_editor(answers + "length\n\n12\n").stderr.contains("say which entry")
   })
 }
 
@@ -292,7 +261,7 @@ fn expect_the_model(sessions: [List<Step>]) {
       expected = Sitting.of(disk, steps, is_script)
       disk = expected.disk
 
-      run = if is_script { type_lines(expected.typed) } else { type_at_terminal(expected.typed) }
+      run = if is_script { type_lines(expected.typed) } else { type_without_editor(expected.typed) }
       expect run.stdout == expected.printed
       ending = if expected.stopped_at is some(line) { "hop: stopped at line {line}\n" } else { "" }
       expect run.stderr.strip_suffix(ending)?.lines().size == expected.refusals
@@ -344,7 +313,7 @@ fn expect_the_model_of_windows(moves: [Move]) {
   start = first_moves(:left, :example, :ridge) + first_moves(:right, :other, :valley)
   with_tool(() => {
     var disk = session_model.Disk {}
-    var windows = Window.all.map(_ => (open_window(), Sitting.of(disk, [], false)))
+    var windows = Window.all.map(_ => (start_without_editor(), Sitting.of(disk, [], false)))
     for move in start + moves {
       edit window = windows[Int(move.window)]
       if move.step is some(step) {
@@ -354,14 +323,14 @@ fn expect_the_model_of_windows(moves: [Move]) {
         type_into(window.0, window.1.typed)
       } else {
         type_into(window.0, "quit\n")
-        window = (open_window(), Sitting.of(disk, [], false))
+        window = (start_without_editor(), Sitting.of(disk, [], false))
       }
 
       expect window.0.stdout() == window.1.printed
     }
 
     expected = Sitting.of(disk, [:recall, :recall], false)
-    expect type_at_terminal(expected.typed).stdout == expected.printed
+    expect type_without_editor(expected.typed).stdout == expected.printed
   })
 }
 
@@ -506,7 +475,7 @@ test "a line that doesn't answer the overwrite question is still carried out" wi
 test "a file that can't be opened or saved leaves the worksheet as it was" with scenarios {
   with_tool(() => {
     write_file("list.txt", "milk")
-    run = type_at_terminal(answers + "open x\nopen list.txt\nsave no/a\nsave ../a\nsave a.txt\n")
+    run = type_without_editor(answers + "open x\nopen list.txt\nsave no/a\nsave ../a\nsave a.txt\n")
     expect run.stderr == """
       hop: can't open x: no such file or folder
       hop: can't open list.txt: it isn't a hop budget report
@@ -521,7 +490,7 @@ test "a file that can't be opened or saved leaves the worksheet as it was" with 
 test "a save that the disk has no room for is refused, and can be tried again" with scenarios {
   with_tool(() => {
     write_file("old.txt", "precious")
-    app = start_command("", has_piped_output: true, has_terminal: true)
+    app = start_without_editor()
     app.type_text(answers)
     wait_for(1s, () => app.stdout().contains("MEETS"))
 
@@ -589,8 +558,6 @@ test "recall brings diversity back only to an empty worksheet, as it last stood"
   })
 }
 
-fn shown(entries: Entries) -> Text { "{entries.render()}\n{results.render(entries)}\n" }
-
 test "after two windows, recall goes on from the one that was changed last" with scenarios {
   with_tool(() => {
     wet_hop = Entries { ..example_hop, rain: 42 }
@@ -599,7 +566,7 @@ test "after two windows, recall goes on from the one that was changed last" with
       ("rain 42\n", "power 21\n", Entries { ..wet_hop, power: 21 }, "MEETS"),
       ("", "", Entries { ..long_hop, power: 35 }, "MISSES the 99.999 % target, by 6,472 s"),
     )
-    first = open_window()
+    first = start_without_editor()
     type_into(first, answers + "spacing 12\n")
     _ = type_lines(long_answers + "power 35\n")
     type_into(first, last_lines + "quit\n")
@@ -636,7 +603,6 @@ test "a recall is a change, and an empty last worksheet gives the last values" w
 
 test "a history from before worksheets were kept whole recalls what it did" with scenarios {
   with_tool(() => {
-    _ = type_lines("")
     write_file(history_file, """
       power 30.00
       tx-gain 39.00
@@ -680,7 +646,7 @@ test "recall finds the diversity that was last turned off or opened" with scenar
   })
 }
 
-test "of sessions that run at once, the last to make an entry decides the diversity"
+test "of sessions that run at once, the last to make a change has its worksheet recalled"
     with scenarios {
   with_tool(() => {
     (first, second) = (start_command(""), start_command(""))
@@ -700,7 +666,7 @@ test "of sessions that run at once, the last to make an entry decides the divers
   })
 }
 
-test "a session that only recalls doesn't put its diversity on another session's hop"
+test "a session recalls the hop from when it began, which is then the last worksheet"
     with scenarios {
   with_tool(() => {
     _ = type_lines(long_answers + "spacing 12\n")
@@ -732,7 +698,6 @@ test "whatever fails, a recalled entry comes with the diversity that it had" wit
 
 test "a history from before diversity is recalled without any" with scenarios {
   with_tool(() => {
-    _ = type_lines("")
     write_file(history_file, "power 20.00\nrain 42.00\n")
     expect type_lines("recall\n").stdout.contains("{Entries { power: 20, rain: 42 }.render()}\n")
   })
@@ -740,7 +705,6 @@ test "a history from before diversity is recalled without any" with scenarios {
 
 test "a history that an editor gave CR LF endings is still recalled" with scenarios {
   with_tool(() => {
-    _ = type_lines("")
     write_file(history_file, "power 20.00\r\nrain 42.00" + each("\r\n", "\r"))
     expect type_lines("recall\n").stdout.contains(Entries { power: 20, rain: 42 }.render())
   })
@@ -748,7 +712,6 @@ test "a history that an editor gave CR LF endings is still recalled" with scenar
 
 test "a history line that was cut short isn't recalled, and spoils no other" with scenarios {
   with_tool(() => {
-    _ = type_lines("")
     write_file(history_file, "power 20.00\npower 2")
     _ = type_lines("rain 42\n")
     expect type_lines("recall\nrecall\n").stdout.contains(Entries { power: 20, rain: 42 }.render())
@@ -872,7 +835,7 @@ test "an entry outlasts a power cut, unless the worksheet warned that it wasn't 
 }
 
 test "without XDG_STATE_HOME, the history is kept under the home folder" with scenarios {
-  scenarios.run(main, autostart: false, settings: ["HOME=home"], () => {
+  with_environment(["HOME=home"], () => {
     _ = type_lines("power 20\n")
     expect read_file("home/.local/state/hop/history") == "(power 20.00) power 20.00\n"
   })
@@ -880,48 +843,20 @@ test "without XDG_STATE_HOME, the history is kept under the home folder" with sc
 
 test "LOCALAPPDATA decides where the history is, unless XDG_STATE_HOME does" with scenarios {
   (state_setting, folder) = each(("XDG_STATE_HOME=", "local"), ("XDG_STATE_HOME=state", "state"))
-  settings: List<Text> = [state_setting, "LOCALAPPDATA=local", "HOME=home"]
-  scenarios.run(main, autostart: false, settings: settings, () => {
+  with_environment([state_setting, "LOCALAPPDATA=local", "HOME=home"], () => {
     _ = type_lines("power 20\n")
     expect read_file("{folder}/hop/history") == "(power 20.00) power 20.00\n"
   })
 }
 
-const up = "\u{1b}[A"
-const backspace = "\u{7f}"
-const control_c = "\u{3}"
-const control_d = "\u{4}"
-
-// The keys that paste these lines and then press Enter.
-fn paste(lines: Str) -> Text { "\u{1b}[200~{lines}\u{1b}[201~\r" }
-
-fn screen(app: HostProcess) -> Text {
-  var pane = tui.Pane.new(80, 24, 0)
-  _ = pane.push(app.terminal_output().bytes)
-  pane.frame(0).text()
-}
-
-// Types the keys, and waits for the screen to end with the text.
-fn press(app: HostProcess, keys: Str, expected: Str) {
-  app.type_text(keys)
-  _ = becomes_true(1s, () => screen(app).trim().ends_with(expected))
-  expect screen(app).trim().ends_with(expected)
-}
-
-fn start_at_terminal() -> HostProcess {
-  app = start_command("", has_terminal: true)
-  press(app, "", "Transmit power (dBm)>")
-  app
-}
-
 test "Up recalls an answer under its entry's name, in this session or a later one" with scenarios {
   with_tool(() => {
-    first = start_at_terminal()
+    first = start_in_editor()
     press(first, "20\r", "Transmit antenna gain (dBi)>")
     press(first, up, "(dBi)> power 20")
     first.signal(:kill)
 
-    second = start_at_terminal()
+    second = start_in_editor()
     press(second, up, "(dBm)> power 20.00")
     press(second, "{backspace}5\r", "Transmit power: 20.05 dBm\nTransmit antenna gain (dBi)>")
     second.type_text(control_d)
@@ -931,7 +866,7 @@ test "Up recalls an answer under its entry's name, in this session or a later on
 
 test "an entry's name brings up its value to edit, and Ctrl-C leaves it alone" with scenarios {
   with_tool(() => {
-    app = start_at_terminal()
+    app = start_in_editor()
     press(app, "20\r", "(dBi)>")
     press(app, "power\r", "Transmit power (dBm)> 20.00")
     press(app, "{backspace}7{control_c}", "(dBi)>")
@@ -943,7 +878,7 @@ test "an entry's name brings up its value to edit, and Ctrl-C leaves it alone" w
 test "at a terminal, pasted answers are taken in turn, and overwriting needs a yes" with scenarios {
   with_tool(() => {
     write_file("a.txt", "precious")
-    app = start_at_terminal()
+    app = start_in_editor()
     press(app, paste(answers), "to spare.\n\nhop>")
     for refusal in ["\r", "n\r", control_c] {
       press(app, "save a.txt\r", "a.txt exists. Overwrite it? [y/N]")
@@ -961,7 +896,7 @@ test "at a terminal, pasted answers are taken in turn, and overwriting needs a y
 
 test "a refused answer in a paste doesn't move the later ones into other entries" with scenarios {
   with_tool(() => {
-    app = start_at_terminal()
+    app = start_in_editor()
     press(app, paste(answers.replace("38.5", "38,5")), "Transmit antenna gain (dBi)>")
     expect screen(app).contains("\"38,5\"\nhop: the rest of the paste was skipped\n")
     app.type_text(control_d)
@@ -972,7 +907,7 @@ test "a refused answer in a paste doesn't move the later ones into other entries
 
 test "a blank line in a paste doesn't move the later answers into other entries" with scenarios {
   with_tool(() => {
-    app = start_at_terminal()
+    app = start_in_editor()
     press(app, paste("20\n\n42\n0.5\n"), "Transmit antenna gain (dBi)>")
     expect screen(app).contains("hop: \"42\" comes straight after a blank line")
 
@@ -986,7 +921,7 @@ test "a blank line in a paste doesn't move the later answers into other entries"
 
 test "at a terminal, a blank line only counts within its own paste" with scenarios {
   with_tool(() => {
-    app = start_at_terminal()
+    app = start_in_editor()
     keys = each(
       "20\r\r42\r",
       "20\r\r" + paste("42\n"),
@@ -1013,7 +948,7 @@ test "whichever line of a paste is refused, and why, only those before it are ta
     var lines = answers.lines().map(line => "{line}\n")
     lines.insert(taken, each("1,5\n", "n/a\n", "open missing.txt\n", "recall\n"))
 
-    app = start_at_terminal()
+    app = start_in_editor()
     app.type_text(paste(lines.join("") + "power 25\nsave a.txt\n") + control_d)
     expect app.wait_for_exit(1s) == 0
     expect read_file("a.txt") is none
@@ -1056,7 +991,7 @@ test "whatever is wrong with a column of answers, each lands in its own entry or
 
   with_tool(() => {
     if is_pasted {
-      app = start_at_terminal()
+      app = start_in_editor()
       app.type_text(paste(column) + control_d)
       expect app.wait_for_exit(1s) == 0
     } else {
@@ -1070,7 +1005,7 @@ test "whatever is wrong with a column of answers, each lands in its own entry or
 test "at a terminal, a line that was meant for the worksheet isn't taken for a yes" with scenarios {
   with_tool(() => {
     write_file("a.txt", "precious")
-    app = start_at_terminal()
+    app = start_in_editor()
 
     // This y was pasted before the question was asked.
     press(app, paste(answers + "save a.txt\ny\n"), "Overwrite it? [y/N]")
@@ -1088,7 +1023,7 @@ const replace_question = "Replace the unsaved entries? [y/N]"
 
 test "at a terminal, open replaces unsaved entries only after a yes" with scenarios {
   with_tool(() => {
-    app = start_at_terminal()
+    app = start_in_editor()
     press(app, paste(answers + "save a.txt\npower 23\n"), "hop>")
     press(app, "open missing.txt\r", "no such file or folder\nhop>")
 
@@ -1120,14 +1055,14 @@ test "open asks just when the entries aren't those last saved or opened" with sc
       (answers + "save no/a.txt\n", true),
       ("20\nopen old.txt\nn\n", true),
     )
-    printed = type_at_terminal(lines + "open old.txt\n").stdout
+    printed = type_without_editor(lines + "open old.txt\n").stdout
     expect printed.ends_with("{replace_question}\n") == is_asked
   })
 }
 
 test "open asks once another window has overwritten the only copy of a hop" with scenarios {
   with_tool(() => {
-    app = start_at_terminal()
+    app = start_in_editor()
     press(app, paste(answers + "power 33\nsave m.txt\n"), "Saved m.txt.\nhop>")
     _ = type_lines(long_answers + "save m.txt\ny\n")
 
@@ -1141,7 +1076,7 @@ test "open asks once another window has overwritten the only copy of a hop" with
 
 test "open asks unless the report that was last saved still holds the entries" with scenarios {
   with_tool(() => {
-    window = open_window()
+    window = start_without_editor()
     type_into(window, answers + "save a.txt\nsave b.txt\n")
 
     whole = report.render(example_hop)
@@ -1172,7 +1107,7 @@ test "a script isn't asked even if its report is gone" with scenarios {
 
 test "diversity counts as unsaved, and open replaces it with the report's" with scenarios {
   with_tool(() => {
-    app = start_at_terminal()
+    app = start_in_editor()
     press(app, paste(long_answers + "save plain.txt\nspacing 12\n"), "hop>")
     press(app, "open plain.txt\r", replace_question)
     press(app, "n\r", "hop>")
@@ -1187,7 +1122,7 @@ test "diversity counts as unsaved, and open replaces it with the report's" with 
 
 test "solve leaves a saved worksheet saved, and isn't in its report" with scenarios {
   with_tool(() => {
-    app = start_at_terminal()
+    app = start_in_editor()
     press(app, paste(long_answers + "save a.txt\n"), "Saved a.txt.\nhop>")
     press(app, "solve\r", "{long_solution}hop>")
     press(app, "open a.txt\r", "{results.render(long_hop)}\nhop>")
@@ -1200,14 +1135,14 @@ test "a script isn't asked before its entries are replaced" with scenarios {
   with_tool(() => {
     run = type_lines(answers + "save c.txt\npower 23\nopen c.txt\n")
     expect run.exit_code == 0 and not run.stdout.contains("[y/N]")
-    expect run.stdout.ends_with("{example_hop.render()}\n{results.render(example_hop)}\n")
+    expect run.stdout.ends_with(shown(example_hop))
   })
 }
 
 test "a paste can't answer open's question, and only goes on after a yes" with scenarios {
   with_tool(() => {
     write_file("a.txt", report.render(example_hop))
-    app = start_at_terminal()
+    app = start_in_editor()
     press(app, paste("23\nopen a.txt\ny\nlength 12\n"), replace_question)
     press(app, "n\r", "hop: the rest of the paste was skipped\nTransmit antenna gain (dBi)>")
     expect read_file(history_file) == "(power 23.00) power 23.00\n"
@@ -1219,7 +1154,7 @@ test "a paste can't answer open's question, and only goes on after a yes" with s
 }
 
 test "a terminal that can't run the editor gets plain lines" with scenarios {
-  scenarios.run(main, autostart: false, settings: ["XDG_STATE_HOME=state", "TERM=dumb"], () => {
+  with_environment(["XDG_STATE_HOME=state", "TERM=dumb"], () => {
     app = start_command("", has_terminal: true)
     app.type_text("20\rquit\r")
     expect app.wait_for_exit(1s) == 0
@@ -1230,7 +1165,7 @@ test "a terminal that can't run the editor gets plain lines" with scenarios {
 // The editor holds the terminal in raw mode, where the lines that tee prints come out as stairs.
 test "at a terminal, output that is piped on gets plain lines, questions and all" with scenarios {
   with_tool(() => {
-    app = start_command("", has_piped_output: true, has_terminal: true)
+    app = start_without_editor()
     app.type_text("20\rquit\r")
     expect app.wait_for_exit(1s) == 0
     expect not app.terminal_output().has('\u{1b}')
