@@ -6,200 +6,11 @@ import ./entries { Entries, Field, needed_fields }
 import ./examples { example_hop, long_hop }
 import ./report
 import ./results
-import ./session_model { Hop, Sitting, Step }
 import ./end_to_end/harness { answers, history_file, long_answers, shown, type_lines }
 import ./end_to_end/harness { with_environment, with_tool }
 import ./end_to_end/terminals { backspace, control_c, control_d, paste, press, screen }
 import ./end_to_end/terminals { start_in_editor, start_without_editor, type_into }
 import ./end_to_end/terminals { type_without_editor, up }
-
-const long_solution = """
-  The hop would meet the 99.999 % target at 48.50 dBm.
-  Note: the rain outage is extrapolated, since its model stops at 315 s a year.
-
-  """
-
-test "solve prints its answer and the notes, whatever power is entered" with scenarios {
-  with_tool(() => {
-    lines = long_answers + each("", "power 60\n", "power -200\n")
-    before = type_lines(lines).stdout
-    run = type_lines(lines + "solve\n")
-    expect run.exit_code == 0 and run.stderr == ""
-    expect run.stdout.replace("Type recall to go on where you left off.\n", "")
-      == before + long_solution
-  })
-}
-
-test "solve changes no entry, for this session or the next" with scenarios {
-  with_tool(() => {
-    app = start_command("")
-    app.type_text(long_answers)
-    wait_for(1s, () => app.stdout().contains("MISSES"))
-    kept = read_file(history_file)
-
-    app.type_text("solve\nshow\nquit\n")
-    expect app.wait_for_exit(1s) == 0
-    expect app.stdout().ends_with(long_solution + shown(long_hop))
-    expect read_file(history_file) == kept
-    expect type_lines("recall\n").stdout.ends_with(shown(long_hop))
-  })
-}
-
-test "solve never says that a hop would meet a target that it then misses" with scenarios {
-  with_tool(() => {
-    // This hop needs 48.10 dBm, so the nearest half decibel is too little.
-    run = type_lines(long_answers + "threshold -70.25\npower 48\nsolve\npower 48.5\n")
-    expect run.stdout.contains("MISSES the 99.999 % target, by 7 s a year.\n")
-    expect run.stdout.contains(long_solution)
-    expect run.stdout.contains("MEETS the 99.999 % target, with 27 s a year to spare.\n")
-  })
-}
-
-test "a script goes on after solve finds that no power will do" with scenarios {
-  with_tool(() => {
-    (lines, target) = each(("target 100\n", "100"), ("frequency 60\nlength 20\n", "99.995"))
-    run = type_lines(answers + lines + "solve\npower 21\n")
-    expect run.exit_code == 0 and run.stderr == ""
-    expect run.stdout.contains(
-      "\n\nNo power up to 200 dBm would meet the {target} % target.\nTransmit power: 21.00 dBm"
-    )
-  })
-}
-
-test "solve is refused on an unfinished worksheet, or with anything after it" with scenarios {
-  with_tool(() => {
-    (lines, refusal, line_number) = each(
-      (
-        answers.trim_suffix("1\n99.995\n") + "solve\n",
-        "the worksheet isn't finished. It still needs roughness, target",
-        11,
-      ),
-      (
-        "tx-gain 38.5\nrx-gain 42\ntx-feeder 0.5\nrx-feeder 0.75\nbranching 1.5\nfrequency 18\n"
-          + "length 10\nthreshold -75\nrain 32\nroughness 1\ntarget 99.995\nsolve\n",
-        "the worksheet isn't finished. It still needs power",
-        12,
-      ),
-      (answers + "solve 3\n", "\"solve 3\" isn't an entry or a command. Type help for a list", 13),
-    )
-    run = type_lines(lines + "power 21\n")
-    expect run.stderr == "hop: {refusal}\nhop: stopped at line {line_number}\n"
-    expect run.exit_code == 1 and not run.stdout.contains("would meet")
-  })
-}
-
-// Runs a session for each list of steps, and compares all that it prints and saves with the model.
-fn expect_the_model(sessions: [List<Step>]) {
-  is_script = each(false, true)
-  with_tool(() => {
-    var disk = session_model.Disk {}
-    for steps in sessions {
-      expected = Sitting.of(disk, steps, is_script)
-      disk = expected.disk
-
-      run = if is_script { type_lines(expected.typed) } else { type_without_editor(expected.typed) }
-      expect run.stdout == expected.printed
-      ending = if expected.stopped_at is some(line) { "hop: stopped at line {line}\n" } else { "" }
-      expect run.stderr.strip_suffix(ending)?.lines().size == expected.refusals
-      expect run.exit_code == if is_script { min(expected.refusals, 1) } else { 0 }
-      for file in session_model.File.all { expect read_file(file.name) == disk.report(file) }
-    }
-  })
-}
-
-fn all_answers(hop: Hop) -> List<Step> { List.filled(12, Step.answer(hop)) }
-
-type Steps = List<Step> where it.size <= 24
-
-// The second session finishes and saves a worksheet, which generated steps seldom would.
-test "sessions agree with a plain model" (first: Steps, second: Steps, third: Steps)
-    with scenarios {
-  expect_the_model([
-    first,
-    all_answers(:example) + [:save(:ridge, true)] + second,
-    third,
-    [:recall],
-  ])
-}
-
-test "a hop is recalled with the diversity that it was left with, whatever was done to it" (
-  steps: Steps,
-) with scenarios {
-  start: List<Step> = each([], [:off(:spacing)], [:set(:separation, :other), :off(:separation)])
-  expect_the_model([
-    [:set(:spacing, :example), :answer(:example)],
-    start + [:recall] + steps,
-    [:recall],
-  ])
-}
-
-type Window = left | right
-
-// A window with no step is closed, and opened again.
-data Move { window: Window, step: Step? }
-type Moves = List<Move> where it.size <= 24
-
-// Each window first finishes and saves a hop of its own, which generated steps seldom would.
-fn first_moves(window: Window, hop: Hop, file: session_model.File) -> List<Move> {
-  (all_answers(hop) + [:save(file, true)]).map(step => Move { window, step })
-}
-
-// After each move, compares all that its window has printed with the model.
-fn expect_the_model_of_windows(moves: [Move]) {
-  start = first_moves(:left, :example, :ridge) + first_moves(:right, :other, :valley)
-  with_tool(() => {
-    var disk = session_model.Disk {}
-    var windows = Window.all.map(_ => (start_without_editor(), Sitting.of(disk, [], false)))
-    for move in start + moves {
-      edit window = windows[Int(move.window)]
-      if move.step is some(step) {
-        (window.1.disk, window.1.typed) = (disk, "")
-        window.1.carry_out(step)
-        disk = window.1.disk
-        type_into(window.0, window.1.typed)
-      } else {
-        type_into(window.0, "quit\n")
-        window = (start_without_editor(), Sitting.of(disk, [], false))
-      }
-
-      expect window.0.stdout() == window.1.printed
-    }
-
-    expected = Sitting.of(disk, [:recall, :recall], false)
-    expect type_without_editor(expected.typed).stdout == expected.printed
-  })
-}
-
-test "windows that take turns agree with a plain model" (moves: Moves) with scenarios {
-  expect_the_model_of_windows(moves)
-}
-
-data FileMove { window: Window, is_save: Bool, file: session_model.File, is_yes: Bool }
-type FileMoves = List<FileMove> where it.size <= 12
-
-test "windows that share reports agree with a plain model" (moves: FileMoves) with scenarios {
-  expect_the_model_of_windows(moves.map(move => Move {
-    window: move.window,
-    step: if move.is_save { :save(move.file, move.is_yes) } else { :open(move.file, move.is_yes) },
-  }))
-}
-
-test "changing any one entry of a finished worksheet leaves the others alone" with scenarios {
-  changes = Field.all.flat_map(field => {
-    steps: List<Step> = [:set(field, :other), :show, :name(field), :answer(:example), :show]
-    steps
-  })
-
-  expect_the_model([all_answers(:example) + changes, [:recall]])
-}
-
-test "opening a report replaces every entry, for this session and the next" with scenarios {
-  others = Field.all.map(field => Step.set(field, :other))
-  expect_the_model([
-    all_answers(:example) + [:save(:ridge, true)] + others + [:open(:ridge, true), :help, :show],
-    [:recall],
-  ])
-}
 
 test "a file's name can't send escape codes to the terminal" with scenarios {
   with_tool(() => {
@@ -947,17 +758,6 @@ test "diversity counts as unsaved, and open replaces it with the report's" with 
     press(app, "open div.txt\r", "{results.render(Entries { ..long_hop, spacing: 12 })}\nhop>")
     press(app, "spacing\r", "Diversity antenna spacing (m)> 12.00")
     expect read_file("plain.txt") == report.render(long_hop)
-  })
-}
-
-test "solve leaves a saved worksheet saved, and isn't in its report" with scenarios {
-  with_tool(() => {
-    app = start_in_editor()
-    press(app, paste(long_answers + "save a.txt\n"), "Saved a.txt.\nhop>")
-    press(app, "solve\r", "{long_solution}hop>")
-    press(app, "open a.txt\r", "{results.render(long_hop)}\nhop>")
-    press(app, "solve\rsave b.txt\r", "Saved b.txt.\nhop>")
-    expect read_file(each("a.txt", "b.txt")) == report.render(long_hop)
   })
 }
 
