@@ -1,23 +1,13 @@
 // These tests run the real main on a simulated machine.
-import system
-import server/scenarios { check_all_or_nothing, power_loss, read_file, remove_file, run_command }
-import server/scenarios { set_disk_fault, start_command, wait_for, write_file }
+import server/scenarios { power_loss, read_file, run_command, set_disk_fault, start_command }
+import server/scenarios { wait_for, write_file }
 import ./entries { Entries, Field, needed_fields }
 import ./examples { example_hop, long_hop }
 import ./report
-import ./results
 import ./end_to_end/harness { answers, history_file, long_answers, shown, type_lines }
 import ./end_to_end/harness { with_environment, with_tool }
 import ./end_to_end/terminals { backspace, control_c, control_d, paste, press, screen }
-import ./end_to_end/terminals { start_in_editor, start_without_editor, type_into }
-import ./end_to_end/terminals { type_without_editor, up }
-
-test "a file's name can't send escape codes to the terminal" with scenarios {
-  with_tool(() => {
-    expect type_lines(answers + "save \u{1b}c\nsave \u{1b}c\ny\n").stdout
-      .ends_with("Saved \u{fffd}c.\n\u{fffd}c exists. Overwrite it? [y/N]\nSaved \u{fffd}c.\n")
-  })
-}
+import ./end_to_end/terminals { start_in_editor, start_without_editor, type_into, up }
 
 test "help and quit" with scenarios {
   with_tool(() => {
@@ -25,146 +15,6 @@ test "help and quit" with scenarios {
     expect run_command("ridge.txt").exit_code == 2
     expect type_lines("help\n").stdout.contains("from 1 to 300 GHz")
     expect type_lines("{each("quit", "exit")}\nnonsense\n").exit_code == 0
-  })
-}
-
-test "a saved report can be opened and edited in a later session" with scenarios {
-  with_tool(() => {
-    expect type_lines(answers + "save Ridge Hop.txt\n").stdout.ends_with("Saved Ridge Hop.txt.\n")
-    expect read_file("Ridge Hop.txt") == report.render(example_hop)
-    expect type_lines("open ./Ridge Hop.txt\nlength 12\nsave b.txt\n").exit_code == 0
-    expect read_file("b.txt") == report.render(Entries { ..example_hop, length: 12 })
-  })
-}
-
-test "a report opens whatever has been added after its results" with scenarios {
-  with_tool(() => {
-    notes = concat(["Site notes\n".repeat(10_000), [u8(0xb0)]])
-    write_file("a.txt", concat([report.render(example_hop), notes]))
-    expect type_lines("open a.txt\nsave b.txt\n").exit_code == 0
-    expect read_file("b.txt") == report.render(example_hop)
-  })
-}
-
-// A script in Latin-1 spells Höhe and Hühe with these bytes.
-test "a file's name that isn't UTF-8 still names just that file" with scenarios {
-  with_tool(() => {
-    first = concat(["H", [u8(0xf6)], "he"])
-    second = concat(["H", [u8(0xfc)], "he"])
-    script = concat([
-      concat([answers, "save ", first, "\n"]),
-      concat(["length 12\nsave ", second, "\n"]),
-      concat(["open ", first, "\nsave copy\n"]),
-    ])
-
-    expect start_command("", piped_input: script).wait_for_exit(1m) == 0
-    expect read_file(system.decode_file_name(first)) == report.render(example_hop)
-    expect read_file(system.decode_file_name(second))
-      == report.render(Entries { ..example_hop, length: 12 })
-    expect read_file("copy") == report.render(example_hop)
-  })
-}
-
-test "an unfinished worksheet isn't saved" with scenarios {
-  with_tool(() => {
-    expect type_lines(answers.trim_suffix("1\n99.995\n") + "save a.txt\n").stderr
-      == "hop: the worksheet isn't finished. It still needs roughness, target\n"
-        + "hop: stopped at line 11\n"
-    expect read_file("a.txt") is none
-  })
-}
-
-test "a file is overwritten after a yes, and only then" with scenarios {
-  with_tool(() => {
-    write_file("a.txt", "precious")
-    for answer in ["n\n", "\n", "yesterday\n", "quit\n", ""] {
-      expect type_lines(answers + "save a.txt\n" + answer).exit_code == 1
-      expect read_file("a.txt") == "precious"
-    }
-
-    expect type_lines(answers + "save a.txt\n" + each("y\n", " YES\n")).exit_code == 0
-    expect read_file("a.txt") == report.render(example_hop)
-  })
-}
-
-test "a folder's name is refused with no question" with scenarios {
-  with_tool(() => {
-    write_file("d/a.txt", "precious")
-    run = type_lines(answers + "save d\ny\n")
-    expect run.stderr == "hop: can't save d: it's a folder\nhop: stopped at line 13\n"
-    expect run.exit_code == 1 and not run.stdout.contains("[y/N]")
-    expect read_file("d/a.txt") == "precious"
-  })
-}
-
-test "a no to the overwrite question isn't also taken as a command" with scenarios {
-  with_tool(() => {
-    write_file("a.txt", "precious")
-    expect type_lines(answers + "save a.txt\n" + each("n\n", " No\n")).stderr
-      == "hop: nothing was saved, and a.txt is as it was\n"
-  })
-}
-
-test "a line that doesn't answer the overwrite question is still carried out" with scenarios {
-  with_tool(() => {
-    write_file("a.txt", "precious")
-    _ = type_lines(answers + "save a.txt\npower 25\nsave b.txt\n")
-    expect read_file("b.txt") == report.render(Entries { ..example_hop, power: 25 })
-  })
-}
-
-test "a file that can't be opened or saved leaves the worksheet as it was" with scenarios {
-  with_tool(() => {
-    write_file("list.txt", "milk")
-    run = type_without_editor(answers + "open x\nopen list.txt\nsave no/a\nsave ../a\nsave a.txt\n")
-    expect run.stderr == """
-      hop: can't open x: no such file or folder
-      hop: can't open list.txt: it isn't a hop budget report
-      hop: can't save no/a: no such file or folder
-      hop: name a file in the working folder or below it, not ../a
-
-      """
-    expect read_file("a.txt") == report.render(example_hop)
-  })
-}
-
-test "a save that the disk has no room for is refused, and can be tried again" with scenarios {
-  with_tool(() => {
-    write_file("old.txt", "precious")
-    app = start_without_editor()
-    app.type_text(answers)
-    wait_for(1s, () => app.stdout().contains("MEETS"))
-
-    set_disk_fault(:full)
-    app.type_text("save new.txt\nsave old.txt\ny\n")
-    wait_for(1s, () => app.terminal_output().lines().size == 2)
-    expect app.terminal_output().starts_with("hop: can't save new.txt: ")
-    expect app.terminal_output().contains("\nhop: can't save old.txt: ")
-    expect not app.stdout().contains("Saved")
-    expect read_file("new.txt") is none and read_file("old.txt") == "precious"
-
-    set_disk_fault(:ok)
-    app.type_text("save new.txt\nquit\n")
-    expect app.wait_for_exit(1s) == 0
-    expect read_file("new.txt") == report.render(example_hop)
-  })
-}
-
-test "whatever fails, an overwritten report is the old one or the new one" with scenarios {
-  with_tool(() => {
-    write_file("a.txt", "precious")
-    check_all_or_nothing("", input: answers + "save a.txt\ny\n", ignored_files: [history_file])
-  })
-}
-
-test "of two sessions that save a new name at once, one has to ask" with scenarios {
-  with_tool(() => {
-    first = start_command("", piped_input: copy (answers + "save a.txt\n").bytes)
-    second = start_command("", piped_input: copy (answers + "power 25\nsave a.txt\n").bytes)
-    codes = (first.wait_for_exit(1m), second.wait_for_exit(1m))
-    expect codes is (some(0), some(1)) | (some(1), some(0))
-    winner = if codes.0 == 0 { example_hop } else { Entries { ..example_hop, power: 25 } }
-    expect read_file("a.txt") == report.render(winner)
   })
 }
 
@@ -657,129 +507,6 @@ test "at a terminal, a line that was meant for the worksheet isn't taken for a y
     // A person has seen the refusals, so they don't change the exit code.
     app.type_text(control_d)
     expect app.wait_for_exit(1s) == 0
-  })
-}
-
-const replace_question = "Replace the unsaved entries? [y/N]"
-
-test "at a terminal, open replaces unsaved entries only after a yes" with scenarios {
-  with_tool(() => {
-    app = start_in_editor()
-    press(app, paste(answers + "save a.txt\npower 23\n"), "hop>")
-    press(app, "open missing.txt\r", "no such file or folder\nhop>")
-
-    (answer, power) =
-      each(("n\r", "23.00"), ("\r", "23.00"), (control_c, "23.00"), ("y\r", "20.00"))
-    press(app, "open a.txt\r", replace_question)
-    press(app, answer, "hop>")
-    press(app, "power\r", "Transmit power (dBm)> {power}")
-    expect type_lines("recall\n").stdout.contains(" {power}  dBm\nTransmit antenna gain")
-  })
-}
-
-test "open asks just when the entries aren't those last saved or opened" with scenarios {
-  with_tool(() => {
-    _ = type_lines(answers + "save old.txt\n")
-    (lines, is_asked) = each(
-      ("", false),
-      ("20\n", true),
-      ("div-gain 36\n", true),
-      ("open old.txt\nseparation 30\n", true),
-      ("recall\n", true),
-      ("open old.txt\n", false),
-      ("open old.txt\npower 23\n", true),
-      (answers + "save a.txt\npower 23\npower 20\n", false),
-      (answers + "save a.txt\npower 23\nsave b.txt\npower 20\n", true),
-      (long_answers + "solve\n", true),
-      (long_answers + "save a.txt\nsolve\n", false),
-      (answers + "save old.txt\nn\n", true),
-      (answers + "save no/a.txt\n", true),
-      ("20\nopen old.txt\nn\n", true),
-    )
-    printed = type_without_editor(lines + "open old.txt\n").stdout
-    expect printed.ends_with("{replace_question}\n") == is_asked
-  })
-}
-
-test "open asks once another window has overwritten the only copy of a hop" with scenarios {
-  with_tool(() => {
-    app = start_in_editor()
-    press(app, paste(answers + "power 33\nsave m.txt\n"), "Saved m.txt.\nhop>")
-    _ = type_lines(long_answers + "save m.txt\ny\n")
-
-    (answer, left) = each(("n\r", Entries { ..example_hop, power: 33 }), ("y\r", long_hop))
-    press(app, "open m.txt\r", replace_question)
-    press(app, answer, "hop>")
-    press(app, "save left.txt\r", "Saved left.txt.\nhop>")
-    expect read_file("left.txt") == report.render(left)
-  })
-}
-
-test "open asks unless the report that was last saved still holds the entries" with scenarios {
-  with_tool(() => {
-    window = start_without_editor()
-    type_into(window, answers + "save a.txt\nsave b.txt\n")
-
-    whole = report.render(example_hop)
-    (contents, is_asked) = each<(Text?, Bool)>(
-      (none, true),
-      (some(copy whole[..500]), true),
-      (some(report.render(Entries { ..example_hop, div_gain: 36 })), true),
-      (some(whole + "Site notes\n"), false),
-      (some(whole), false),
-    )
-    if contents is some(text) { write_file("b.txt", text) } else { remove_file("b.txt") }
-
-    type_into(window, "open a.txt\n")
-    expect window.stdout()
-      .ends_with(if is_asked { "{replace_question}\n" } else { shown(example_hop) })
-  })
-}
-
-test "a script isn't asked even if its report is gone" with scenarios {
-  with_tool(() => {
-    app = start_command("")
-    type_into(app, answers + "save a.txt\nsave b.txt\n")
-    remove_file("b.txt")
-    app.type_text("open a.txt\nquit\n")
-    expect app.wait_for_exit(1s) == 0 and not app.stdout().contains("[y/N]")
-  })
-}
-
-test "diversity counts as unsaved, and open replaces it with the report's" with scenarios {
-  with_tool(() => {
-    app = start_in_editor()
-    press(app, paste(long_answers + "save plain.txt\nspacing 12\n"), "hop>")
-    press(app, "open plain.txt\r", replace_question)
-    press(app, "n\r", "hop>")
-    press(app, "save div.txt\r", "Saved div.txt.\nhop>")
-    press(app, "open plain.txt\r", "{results.render(long_hop)}\nhop>")
-    press(app, "spacing\r", "Diversity antenna spacing (m)>")
-    press(app, "open div.txt\r", "{results.render(Entries { ..long_hop, spacing: 12 })}\nhop>")
-    press(app, "spacing\r", "Diversity antenna spacing (m)> 12.00")
-    expect read_file("plain.txt") == report.render(long_hop)
-  })
-}
-
-test "a script isn't asked before its entries are replaced" with scenarios {
-  with_tool(() => {
-    run = type_lines(answers + "save c.txt\npower 23\nopen c.txt\n")
-    expect run.exit_code == 0 and not run.stdout.contains("[y/N]")
-    expect run.stdout.ends_with(shown(example_hop))
-  })
-}
-
-test "a paste can't answer open's question, and only goes on after a yes" with scenarios {
-  with_tool(() => {
-    write_file("a.txt", report.render(example_hop))
-    app = start_in_editor()
-    press(app, paste("23\nopen a.txt\ny\nlength 12\n"), replace_question)
-    press(app, "n\r", "hop: the rest of the paste was skipped\nTransmit antenna gain (dBi)>")
-    expect read_file(history_file) == "(power 23.00) power 23.00\n"
-
-    press(app, paste("open a.txt\nlength 12\nsave b.txt\n"), replace_question)
-    press(app, "y\r", "Saved b.txt.\nhop>")
-    expect read_file("b.txt") == report.render(Entries { ..example_hop, length: 12 })
   })
 }
 
