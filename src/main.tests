@@ -1,11 +1,6 @@
-// These tests run the real main on a simulated machine.
-import server/scenarios { read_file, run_command, start_command, write_file }
-import ./entries { Entries, Field, needed_fields }
-import ./examples { example_hop }
-import ./report
-import ./end_to_end/harness { answers, history_file, type_lines, with_environment, with_tool }
-import ./end_to_end/terminals { backspace, control_c, control_d, paste, press, screen }
-import ./end_to_end/terminals { start_in_editor, start_without_editor, up }
+// The ways to get help and to leave. The other tests of the whole program are in end_to_end/.
+import server/scenarios { run_command }
+import ./end_to_end/harness { type_lines, with_tool }
 
 test "help and quit" with scenarios {
   with_tool(() => {
@@ -13,196 +8,5 @@ test "help and quit" with scenarios {
     expect run_command("ridge.txt").exit_code == 2
     expect type_lines("help\n").stdout.contains("from 1 to 300 GHz")
     expect type_lines("{each("quit", "exit")}\nnonsense\n").exit_code == 0
-  })
-}
-
-test "Up recalls an answer under its entry's name, in this session or a later one" with scenarios {
-  with_tool(() => {
-    first = start_in_editor()
-    press(first, "20\r", "Transmit antenna gain (dBi)>")
-    press(first, up, "(dBi)> power 20")
-    first.signal(:kill)
-
-    second = start_in_editor()
-    press(second, up, "(dBm)> power 20.00")
-    press(second, "{backspace}5\r", "Transmit power: 20.05 dBm\nTransmit antenna gain (dBi)>")
-    second.type_text(control_d)
-    expect second.wait_for_exit(1s) == 0
-  })
-}
-
-test "an entry's name brings up its value to edit, and Ctrl-C leaves it alone" with scenarios {
-  with_tool(() => {
-    app = start_in_editor()
-    press(app, "20\r", "(dBi)>")
-    press(app, "power\r", "Transmit power (dBm)> 20.00")
-    press(app, "{backspace}7{control_c}", "(dBi)>")
-    press(app, "power\r", "Transmit power (dBm)> 20.00")
-    press(app, "{backspace}5\r", "20.05 dBm (was 20.00)\nTransmit antenna gain (dBi)>")
-  })
-}
-
-test "at a terminal, pasted answers are taken in turn, and overwriting needs a yes" with scenarios {
-  with_tool(() => {
-    write_file("a.txt", "precious")
-    app = start_in_editor()
-    press(app, paste(answers), "to spare.\n\nhop>")
-    for refusal in ["\r", "n\r", control_c] {
-      press(app, "save a.txt\r", "a.txt exists. Overwrite it? [y/N]")
-      press(app, refusal, "a.txt is as it was\nhop>")
-      expect read_file("a.txt") == "precious"
-    }
-
-    press(app, "save a.txt\r", "[y/N]")
-    press(app, "y\r", "Saved a.txt.\nhop>")
-    expect read_file("a.txt") == report.render(example_hop)
-    app.type_text("quit\r")
-    expect app.wait_for_exit(1s) == 0
-  })
-}
-
-test "a refused answer in a paste doesn't move the later ones into other entries" with scenarios {
-  with_tool(() => {
-    app = start_in_editor()
-    press(app, paste(answers.replace("38.5", "38,5")), "Transmit antenna gain (dBi)>")
-    expect screen(app).contains("\"38,5\"\nhop: the rest of the paste was skipped\n")
-    app.type_text(control_d)
-    expect app.wait_for_exit(1s) == 0
-    expect type_lines("recall\n").stdout.contains(Entries { power: 20 }.render())
-  })
-}
-
-test "a blank line in a paste doesn't move the later answers into other entries" with scenarios {
-  with_tool(() => {
-    app = start_in_editor()
-    press(app, paste("20\n\n42\n0.5\n"), "Transmit antenna gain (dBi)>")
-    expect screen(app).contains("hop: \"42\" comes straight after a blank line")
-
-    // Up doesn't offer the refused value under a name that it wasn't meant for.
-    press(app, up, "(dBi)> 42")
-    app.type_text(control_c + control_d)
-    expect app.wait_for_exit(1s) == 0
-    expect type_lines("recall\n").stdout.contains(Entries { power: 20 }.render())
-  })
-}
-
-test "at a terminal, a blank line only counts within its own paste" with scenarios {
-  with_tool(() => {
-    app = start_in_editor()
-    keys = each(
-      "20\r\r42\r",
-      "20\r\r" + paste("42\n"),
-      paste("20\n\n") + "42\r",
-      paste("20\n\n") + paste("42\n"),
-      paste("20\n\ntx-gain 42\n"),
-    )
-    press(app, keys, "Transmit antenna gain: 42.00 dBi\nReceive antenna gain (dBi)>")
-    app.type_text(control_d)
-    expect app.wait_for_exit(1s) == 0
-  })
-}
-
-// The history's lines, without the worksheet that each begins with.
-fn kept_changes() -> Text {
-  records = read_file(history_file) else ""
-  records.lines().map(record => "{record.cut_text(") ").1 else record}\n").join("")
-}
-
-test "whichever line of a paste is refused, and why, only those before it are taken"
-    with scenarios {
-  with_tool(() => {
-    taken = each(0..=12)
-    var lines = answers.lines().map(line => "{line}\n")
-    lines.insert(taken, each("1,5\n", "n/a\n", "open missing.txt\n", "recall\n"))
-
-    app = start_in_editor()
-    app.type_text(paste(lines.join("") + "power 25\nsave a.txt\n") + control_d)
-    expect app.wait_for_exit(1s) == 0
-    expect read_file("a.txt") is none
-
-    var kept = ""
-    for field in Field.all[..taken] {
-      kept.add("{field.word} {example_hop.number(field) else panic("the example is finished")}\n")
-    }
-
-    expect kept_changes() == kept
-  })
-}
-
-// What may stand in a column of answers, in place of one of them.
-table Flaw       | line: Str {
-  empty          | ""
-  spaces         | " \t"
-  no_break_space | "\u{a0}"
-  comma          | "1,5"
-  out_of_range   | "1001"
-  words          | "n/a"
-  wrong_unit     | "power 1 W"
-  missing_file   | "open missing.txt"
-  early_save     | "save a.txt"
-}
-
-test "whatever is wrong with a column of answers, each lands in its own entry or in none" (
-  flaws: Map<Field, Flaw>,
-  is_pasted: Bool,
-  has_carriage_returns: Bool,
-) with scenarios {
-  var column = "", kept = "", is_sound = true
-  for field in needed_fields {
-    number = example_hop.number(field) else panic("the example is finished")
-    column.add(flaws.get(field)?.line else number)
-    column.add(if has_carriage_returns { "\r\n" } else { "\n" })
-    is_sound = is_sound and not flaws.has(field)
-    if is_sound { kept.add("{field.word} {number}\n") }
-  }
-
-  with_tool(() => {
-    if is_pasted {
-      app = start_in_editor()
-      app.type_text(paste(column) + control_d)
-      expect app.wait_for_exit(1s) == 0
-    } else {
-      _ = type_lines(column)
-    }
-
-    expect kept_changes() == kept
-  })
-}
-
-test "at a terminal, a line that was meant for the worksheet isn't taken for a yes" with scenarios {
-  with_tool(() => {
-    write_file("a.txt", "precious")
-    app = start_in_editor()
-
-    // This y was pasted before the question was asked.
-    press(app, paste(answers + "save a.txt\ny\n"), "Overwrite it? [y/N]")
-    press(app, "save yard.txt\r", "Type y or n.")
-    press(app, control_c, "hop>")
-    expect read_file("a.txt") == "precious"
-
-    // A person has seen the refusals, so they don't change the exit code.
-    app.type_text(control_d)
-    expect app.wait_for_exit(1s) == 0
-  })
-}
-
-test "a terminal that can't run the editor gets plain lines" with scenarios {
-  with_environment(["XDG_STATE_HOME=state", "TERM=dumb"], () => {
-    app = start_command("", has_terminal: true)
-    app.type_text("20\rquit\r")
-    expect app.wait_for_exit(1s) == 0
-    expect app.stdout().contains("Transmit power: 20.00 dBm")
-  })
-}
-
-// The editor holds the terminal in raw mode, where the lines that tee prints come out as stairs.
-test "at a terminal, output that is piped on gets plain lines, questions and all" with scenarios {
-  with_tool(() => {
-    app = start_without_editor()
-    app.type_text("20\rquit\r")
-    expect app.wait_for_exit(1s) == 0
-    expect not app.terminal_output().has('\u{1b}')
-    expect app.stdout()
-      .ends_with("Transmit power (dBm)?\nTransmit power: 20.00 dBm\nTransmit antenna gain (dBi)?\n")
   })
 }
