@@ -10,3 +10,7 @@ test "help and quit" with scenarios {
     expect type_lines("{each("quit", "exit")}\nnonsense\n").exit_code == 0
   })
 }
+
+test "a question mark prints just what help does" with scenarios {
+  with_tool(() => { expect type_lines("?\n") == type_lines("help\n") })
+}

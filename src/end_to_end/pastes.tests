@@ -4,7 +4,7 @@ import ../entries { Entries, Field, needed_fields }
 import ../examples { example_hop }
 import ../report
 import ./harness { answers, history_file, type_lines, with_tool }
-import ./terminals { control_c, control_d, paste, press, screen, start_in_editor, up }
+import ./terminals { alt_enter, control_c, control_d, paste, press, screen, start_in_editor, up }
 
 // The history's lines, without the worksheet that each begins with.
 fn kept_changes() -> Text {
@@ -56,6 +56,23 @@ test "a refused answer in a paste doesn't move the later ones into other entries
     app.type_text(control_d)
     expect app.wait_for_exit(1s) == 0
     expect type_lines("recall\n").stdout.contains(Entries { power: 20 }.render())
+  })
+}
+
+test "lines that are joined with Alt-Enter count as a paste" with scenarios {
+  with_tool(() => {
+    app = start_in_editor()
+    press(
+      app,
+      "20{alt_enter}38,5{alt_enter}42\r",
+      """
+        Transmit power: 20.00 dBm
+        hop: tx-gain takes a number from -200 to 200 dBi, in steps of 0.01, not "38,5"
+        hop: the rest of the paste was skipped
+        Transmit antenna gain (dBi)>
+        """,
+    )
+    expect kept_changes() == "power 20.00\n"
   })
 }
 

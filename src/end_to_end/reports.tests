@@ -5,8 +5,7 @@ import server/scenarios { write_file }
 import ../entries { Entries }
 import ../examples { example_hop }
 import ../report
-import ../session_model { Hop }
-import ./harness { answers, history_file, type_lines, with_tool }
+import ./harness { answers, history_file, long_answers, type_lines, with_tool }
 import ./terminals { start_without_editor, type_without_editor }
 
 test "a saved report can be opened and edited in a later session" with scenarios {
@@ -15,6 +14,21 @@ test "a saved report can be opened and edited in a later session" with scenarios
     expect read_file("Ridge Hop.txt") == report.render(example_hop)
     expect type_lines("open ./Ridge Hop.txt\nlength 12\nsave b.txt\n").exit_code == 0
     expect read_file("b.txt") == report.render(Entries { ..example_hop, length: 12 })
+  })
+}
+
+test "a saved report's results count the hop's second channel" with scenarios {
+  with_tool(() => {
+    expect type_lines(long_answers + "separation 296.5\nsave a.txt\n").exit_code == 0
+    saved = read_file("a.txt") else panic("it has been saved")
+    expect saved.contains("""
+      Unprotected multipath    21,454  s a year  (6.0 hours)
+      Diversity improvement      8.47  times
+      Multipath outage          2,533  s a year  (42.2 minutes)
+      Combined outage           2,537  s a year  (42.3 minutes)
+
+      """)
+    expect saved.contains("\nMISSES the 99.999 % target, by 2,222 s a year.\n")
   })
 }
 

@@ -4,7 +4,7 @@ import ../examples { long_hop }
 import ../report
 import ../results
 import ./harness { answers, history_file, long_answers, shown, type_lines, with_tool }
-import ./terminals { paste, press, start_in_editor, up }
+import ./terminals { paste, press, start_in_editor }
 
 const long_solution = """
   The hop would meet the 99.999 % target at 48.50 dBm.
@@ -45,6 +45,24 @@ test "solve never says that a hop would meet a target that it then misses" with 
     expect run.stdout.contains("MISSES the 99.999 % target, by 7 s a year.\n")
     expect run.stdout.contains(long_solution)
     expect run.stdout.contains("MEETS the 99.999 % target, with 27 s a year to spare.\n")
+  })
+}
+
+test "solve counts a second channel, and the half decibel below its answer misses" with scenarios {
+  with_tool(() => {
+    lines = long_answers + "separation 60\nsolve\n"
+    expect type_lines(lines).stdout.ends_with("""
+      The hop would meet the 99.999 % target at 38.50 dBm.
+      Note: the rain outage is extrapolated, since its model stops at 315 s a year.
+
+      """)
+
+    (power, verdict) = each(
+      ("38.5", "MEETS the 99.999 % target, with 63 s a year to spare."),
+      ("38", "MISSES the 99.999 % target, by 2 s a year."),
+    )
+    printed = type_lines(lines + "power {power}\n").stdout
+    expect printed.lines().last_where(line => line.contains("% target")) == verdict
   })
 }
 

@@ -46,6 +46,8 @@ pub const up = "\u{1b}[A"
 pub const backspace = "\u{7f}"
 pub const control_c = "\u{3}"
 pub const control_d = "\u{4}"
+pub const control_r = "\u{12}"
+pub const alt_enter = "\u{1b}\r"
 
 // The keys that paste these lines and then press Enter.
 pub fn paste(lines: Str) -> Text { "\u{1b}[200~{lines}\u{1b}[201~\r" }
