@@ -1,29 +1,29 @@
 #!/bin/sh
-# Recalls a worksheet from behind a million later entries, and then makes a thousand changes to it.
-set -eu
-export XDG_STATE_HOME="$PWD/state"
+# Recalls a worksheet as the history grows by a million records in each of its three forms, and
+# makes a thousand changes to it along the way.
+. "$(dirname "$0")/helpers.sh"
 
-printf '%s\n' 20 38.5 42 0.5 0.75 1.5 18 10 -75 32 1 99.995 | "$PROGRAM" > /dev/null
-awk 'BEGIN { for (i = 0; i < 1000000; i++) printf "power %d.00\n", i % 30 }' >> state/hop/history
+# Adds a million records by repeating those on standard input, and expects recall to give VERDICT.
+recall_after_a_million() {
+  yes "$(cat)" | head -n 1000000 >> state/hop/history
+  echo recall | expect_exit 0
+  expect_line out "$1"
+}
 
-awk 'BEGIN { print "recall"; for (i = 1; i <= 1000; i++) print "power", i / 50 }' | "$PROGRAM" > out
+# The oldest form has only the entry, so the rest of the hop is behind all of these.
+usual_hop | expect_exit 0
+printf 'power %s.00\n' $(seq -19 20) | recall_after_a_million "$usual_verdict"
+
+awk 'BEGIN { print "recall"; for (i = 1; i <= 1000; i++) print "power", i / 50 }' | expect_exit 0
 test "$(grep -c '^Combined outage' out)" = 1001
-tail -n 2 out | grep -qxF 'MEETS the 99.995 % target, with 1,138 s a year to spare.'
+tail -n 2 out > ending
+expect_line ending "$usual_verdict"
 
-# The same again, but every later entry was made with all three diversity entries on.
-awk 'BEGIN {
-  for (i = 0; i < 1000000; i++)
-    printf "[spacing 16.00, div-gain 40.00, separation 30.00] power %d.00\n", 20 - (i + 1) % 2
-}' >> state/hop/history
+# The next form also has the diversity that was on.
+diverse_verdict='MEETS the 99.995 % target, with 1,167 s a year to spare.'
+printf '[spacing 16.00, div-gain 40.00, separation 30.00] power %s\n' 19.00 20.00 |
+  recall_after_a_million "$diverse_verdict"
 
-echo recall | "$PROGRAM" > out
-grep -qxF 'MEETS the 99.995 % target, with 1,167 s a year to spare.' out
-
-# A million more, each with its whole worksheet, as the program writes them today.
-printf '%s\n' recall 'power 21' 'power 20' | "$PROGRAM" > /dev/null
-yes "$(tail -n 2 state/hop/history)" | head -n 1000000 > more
-cat more >> state/hop/history
-rm more
-
-echo recall | "$PROGRAM" > out
-grep -qxF 'MEETS the 99.995 % target, with 1,167 s a year to spare.' out
+# Today's form has the whole worksheet.
+printf '%s\n' recall 'power 21' 'power 20' | expect_exit 0
+tail -n 2 state/hop/history | recall_after_a_million "$diverse_verdict"

@@ -1,17 +1,12 @@
 #!/bin/sh
-# Puts folders, links and named pipes where the program, $PROGRAM, expects a file.
-set -eu
-export XDG_STATE_HOME="$PWD/state"
-
-printf '%s\n' 20 38.5 42 0.5 0.75 1.5 18 10 -75 32 1 99.995 > answers
+# Puts folders, links and named pipes where the program expects a file.
+. "$(dirname "$0")/helpers.sh"
 
 # The save is refused for what the name is, with no question.
 expect_refusal() {
-  status=0
-  { cat answers; echo "save $1"; echo y; } | timeout 20 "$PROGRAM" > out 2> errors || status=$?
-  printf '%s\n' "hop: can't save $1: it's $2" 'hop: stopped at line 13' | diff - errors
-  test "$status" = 1 || { echo "expected exit code 1 for $1, but got $status"; exit 1; }
-  if grep -F '[y/N]' out; then exit 1; fi
+  usual_hop "save $1" y | expect_exit 1 20
+  expect_errors "hop: can't save $1: it's $2" 'hop: stopped at line 13'
+  if grep -qF '[y/N]' out; then fail "save asked about $1"; fi
 }
 
 echo precious > file
@@ -34,19 +29,17 @@ test ! -e nothing
 test "$(cat file)" = precious
 rmdir folder
 
-{ cat answers; echo 'save file'; echo y; } | "$PROGRAM" > out
-grep -qxF 'file exists. Overwrite it? [y/N]' out
-grep -qxF 'Saved file.' out
+usual_hop 'save file' y | expect_exit 0
+expect_line out 'file exists. Overwrite it? [y/N]'
+expect_line out 'Saved file.'
 
 # Neither a report nor the history is waited for, if it's a pipe.
-status=0
-echo 'open pipe' | timeout 20 "$PROGRAM" > out 2>&1 || status=$?
-test "$status" = 1 || { echo "expected exit code 1 for open, but got $status"; exit 1; }
+echo 'open pipe' | expect_exit 1 20
 
 rm state/hop/history
 mkfifo state/hop/history
-timeout 20 "$PROGRAM" < answers > out 2> errors || { echo "exit code $? with a pipe"; exit 1; }
-grep -qxF 'MEETS the 99.995 % target, with 1,138 s a year to spare.' out
+usual_hop | expect_exit 0 20
+expect_line out "$usual_verdict"
 grep -qF "hop: entries aren't being kept for later sessions: " errors
 test "$(grep -c '' errors)" = 1
 test -p state/hop/history
