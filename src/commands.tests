@@ -42,24 +42,9 @@ test "a refusal says what the entry takes" {
   }
 }
 
-test "help lists and explains the diversity entries" {
-  words = help().words().list().join(" ")
-  expect words.contains(
-    each(
-      "spacing Diversity antenna spacing from 0.5 to 30 m, in steps of 0.01",
-      "div-gain Diversity antenna gain from -200 to 200 dBi, in steps of 0.01",
-      "separation Diversity channel separation from 1 to 500 MHz, in steps of 0.01",
-      "spacing off turn off spacing, div-gain or separation",
-      "are optional, and are off until you set them",
-      "recall brings diversity back only on a worksheet with no entries",
-    )
-  )
-}
-
-test "solve takes nothing after it, and help lists it" {
+test "solve takes nothing after it" {
   expect parse(each("solve", " SOLVE "), :power) == :solve
   expect parse(each("solve 3", "solve power"), :power) fails Refusal { .. }
-  expect help().words().list().join(" ").contains("solve find the lowest power that meets")
 }
 
 test "any line is either understood or refused" (line: Text, asked: Field?) {

@@ -2,8 +2,9 @@
 import file_details
 import io
 import settings
-import ./commands { Refusal }
+import ./commands
 import ./entries { Entries, Field, diversity_fields, needed_fields }
+import ./refusal { Refusal }
 
 // This is what other sessions had done when this one began. `earlier` has the lines that would make
 // their entries again, oldest first. `last_values` has the last value of each needed entry, from

@@ -1,8 +1,9 @@
 // The plain report of a finished worksheet. It is also the saved worksheet, since its entries can
 // be read back.
 import ./budget
-import ./commands { Refusal }
+import ./commands
 import ./entries { Entries, Field, diversity_fields, needed_fields }
+import ./refusal { Refusal }
 import ./results
 
 const title = "HOP BUDGET WORKSHEET"

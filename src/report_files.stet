@@ -1,9 +1,10 @@
 // Saves and opens reports in the working folder, or below it.
 import io
 import system { FileKind }
-import ./commands { Refusal }
+import ./commands
 import ./dialog { Dialog }
 import ./entries { Entries, Field }
+import ./refusal { Refusal }
 import ./report
 
 pub fn save(entries: Entries, name: Str, edit user: Dialog) {

@@ -1,10 +1,12 @@
 // One sitting at the worksheet: it asks, carries out each line and reprints the results.
 import io
 import printf
-import ./commands { Command, Refusal }
+import ./commands { Command }
 import ./dialog { Dialog, Line }
 import ./entries { Entries, Field }
+import ./help
 import ./history { History }
+import ./refusal { Refusal }
 import ./report_files
 import ./results
 
@@ -195,7 +197,7 @@ fn Session.carry_out(edit self, command: Command) -> Outcome {
     :recall => @recall()
     :save(name) => @save(name)
     :open(name) => @open(name)
-    :help => Console.print(commands.help())
+    :help => Console.print(help.text())
     :quit => return :quit
   }
 

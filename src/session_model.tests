@@ -1,9 +1,9 @@
 // A plain model of the worksheet, from README.md and NOTES.md. For each step it says what is typed,
 // and all that the program should print and save. It only borrows the text of the tables, the
 // solution, the report and the help, which have tests of their own.
-import ./commands
 import ./entries { Entries, Field }
 import ./examples { example_hop }
+import ./help
 import ./report
 import ./results
 
@@ -213,7 +213,7 @@ fn Sitting.accepts(edit self, step: Step) -> Bool {
     }
     :help => {
       @type_line("help")
-      @print(commands.help())
+      @print(help.text())
     }
     :show => {
       @type_line("show")
