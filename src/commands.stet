@@ -1,5 +1,5 @@
 // What a line that's typed at the worksheet means.
-import ./entries { Entries, Field, is_trimmed }
+import ./entries { Field, is_trimmed }
 import ./refusal { Refusal }
 
 pub type Command =
@@ -121,29 +121,3 @@ fn is_answer(typed: Str, asked: Field?) -> Bool {
 fn is_bare_number(typed: Str) -> Bool { typed.get(0) is some('0'..='9' | '+' | '-' | '.') }
 
 const spaces = ascii_set(" \t")
-
-// Returns the entries with one set to `value`, which is a number and perhaps the entry's own unit.
-pub fn enter(entries: Entries, field: Field, value: Str) -> Entries {
-  claim succeeds == (field.units_in(without_unit(value, field)) is not none)
-  claim if succeeds {
-    result.units(field) == field.units_in(without_unit(value, field))
-      and result.differs_only_in(field, entries)
-  }
-
-  entries.with_entry(field, without_unit(value, field)) else fail Refusal {
-    message: "{field.word} takes a number {field.quantity.describe_range()}, not \"{value}\"",
-  }
-}
-
-pub fn without_unit(value: Str, field: Field) -> Text {
-  value.lower_ascii().trim_suffix(field.quantity.unit.lower_ascii()).trim()
-}
-
-// Refuses a worksheet that lacks any of its twelve needed entries.
-pub fn check_finished(entries: Entries) {
-  blanks = entries.blanks()
-  if not blanks.is_empty() {
-    words = blanks.map(field => field.word).join(", ")
-    fail Refusal { message: "the worksheet isn't finished. It still needs {words}" }
-  }
-}

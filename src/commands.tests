@@ -1,3 +1,5 @@
+import ./entries { Entries }
+
 test "a number answers the question, and a name chooses the entry" {
   expect parse(" -75 ", :threshold) == :enter(:threshold, "-75")
   expect parse("TX-Gain\t38.5 dBi", :threshold) == :enter(:tx_gain, "38.5 dBi")
@@ -16,30 +18,13 @@ test "a diversity entry takes off, by name or while it's being edited" {
 test "no other entry takes off" {
   field = each(Field.all[..12])
   expect parse("{field.word} off", :spacing) == :enter(field, "off")
-  expect enter(Entries {}, field, "off") fails Refusal { .. }
+  expect Entries {}.enter(field, "off") fails Refusal { .. }
   expect parse("off", each(some(field), none)) fails Refusal { .. }
 }
 
 test "a line that could mean several things is refused" {
   expect parse("23", none) fails Refusal { .. }
   expect parse(each("gain 3", "show all", "power=3", "é"), :power) fails Refusal { .. }
-}
-
-test "a value may have its own unit, but no other" {
-  expect enter(Entries {}, :length, each("12.5", "12.5km", "12.5 KM")) == Entries { length: 12.5 }
-  expect enter(Entries {}, :length, each("12.5 mi", "12.5 m", "km")) fails Refusal { .. }
-  expect enter(Entries {}, :power, each("1 W", "1 dBW", "1 dB")) fails Refusal { .. }
-  expect enter(Entries {}, :spacing, each("12", "12m", "12 m")) == Entries { spacing: 12 }
-  expect enter(Entries {}, :spacing, each("12 ft", "12 mm", "12 km")) fails Refusal { .. }
-  expect enter(Entries {}, :separation, "296.5 MHz") == Entries { separation: 296.5 }
-  expect enter(Entries {}, :separation, each("3 GHz", "300 kHz")) fails Refusal { .. }
-}
-
-test "a refusal says what the entry takes" {
-  expect enter(Entries {}, :branching, "-1") fails Refusal {
-    message: "branching takes a number from 0 to 200 dB, in steps of 0.01, not \"-1\"",
-    is_declined: false,
-  }
 }
 
 test "solve takes nothing after it" {
@@ -50,7 +35,7 @@ test "solve takes nothing after it" {
 test "any line is either understood or refused" (line: Text, asked: Field?) {
   command = parse(line, asked) catch Refusal { .. } { return }
   if command is :enter(field, value) {
-    entered = enter(Entries {}, field, value) catch Refusal { .. } { return }
+    entered = Entries {}.enter(field, value) catch Refusal { .. } { return }
     expect Field.all.filter(other => entered.number(other) is not none) == [field]
   }
 }

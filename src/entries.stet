@@ -1,5 +1,6 @@
 // The worksheet's entries: what each is called, and the values entered so far.
 import unicode
+import ./refusal { Refusal }
 import ./units { Availability, Db, Dbm, Gain, Gigahertz, Hundredths, Kilometers, Loss, Percent }
 import ./units { Quantity, RainRate, Roughness, Separation, Spacing, Thousandths }
 
@@ -80,6 +81,24 @@ pub fn Entries.with_entry(self, field: Field, number: Str) -> Entries? {
   }
 
   changed
+}
+
+// Returns these entries with one set to `value`, which is a number and perhaps the entry's own
+// unit. Any other value is refused.
+pub fn Entries.enter(self, field: Field, value: Str) -> Entries {
+  claim succeeds == (field.units_in(field.without_unit(value)) is not none)
+  claim if succeeds {
+    result.units(field) == field.units_in(field.without_unit(value))
+      and result.differs_only_in(field, self)
+  }
+
+  @with_entry(field, field.without_unit(value)) else fail Refusal {
+    message: "{field.word} takes a number {field.quantity.describe_range()}, not \"{value}\"",
+  }
+}
+
+pub fn Field.without_unit(self, value: Str) -> Text {
+  value.lower_ascii().trim_suffix(@quantity.unit.lower_ascii()).trim()
 }
 
 // Returns these entries with a diversity entry turned off.
@@ -220,6 +239,15 @@ pub fn Entries.blanks(self) -> List<Field> {
   }
 
   needed_fields.filter(field => @number(field) is none)
+}
+
+// Refuses a worksheet that lacks any of its twelve needed entries.
+pub fn Entries.check_finished(self) {
+  blanks = @blanks()
+  if not blanks.is_empty() {
+    words = blanks.map(field => field.word).join(", ")
+    fail Refusal { message: "the worksheet isn't finished. It still needs {words}" }
+  }
 }
 
 // Every entry but the diversity entries that are off.

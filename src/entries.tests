@@ -22,6 +22,23 @@ test "a number is never rounded or guessed at" {
   expect not accepts(each(Field.all), each("", "-", "1,5", "1 2", "nan", "inf", "1e999", "ten"))
 }
 
+test "a value may have its own unit, but no other" {
+  expect Entries {}.enter(:length, each("12.5", "12.5km", "12.5 KM")) == Entries { length: 12.5 }
+  expect Entries {}.enter(:length, each("12.5 mi", "12.5 m", "km")) fails Refusal { .. }
+  expect Entries {}.enter(:power, each("1 W", "1 dBW", "1 dB")) fails Refusal { .. }
+  expect Entries {}.enter(:spacing, each("12", "12m", "12 m")) == Entries { spacing: 12 }
+  expect Entries {}.enter(:spacing, each("12 ft", "12 mm", "12 km")) fails Refusal { .. }
+  expect Entries {}.enter(:separation, "296.5 MHz") == Entries { separation: 296.5 }
+  expect Entries {}.enter(:separation, each("3 GHz", "300 kHz")) fails Refusal { .. }
+}
+
+test "a refusal says what the entry takes" {
+  expect Entries {}.enter(:branching, "-1") fails Refusal {
+    message: "branching takes a number from 0 to 200 dB, in steps of 0.01, not \"-1\"",
+    is_declined: false,
+  }
+}
+
 test "an entry reads back as the same value" (entries: Entries) {
   var copied = Entries {}
   for field in Field.all {

@@ -1,7 +1,6 @@
 // The plain report of a finished worksheet. It is also the saved worksheet, since its entries can
 // be read back.
 import ./budget
-import ./commands
 import ./entries { Entries, Field, diversity_fields, needed_fields }
 import ./refusal { Refusal }
 import ./results
@@ -45,7 +44,7 @@ pub fn parse(text: Str) -> Entries {
     row = lines.get(2 + index) else fail Refusal { message: "it ends in the middle of its entries" }
     value = value_in(row, field)
       else fail Refusal { message: "its line for {field.word} is missing or out of place" }
-    entries = commands.enter(entries, field, value)
+    entries = entries.enter(field, value)
   }
 
   // A diversity entry has a row only if it's on.
@@ -53,7 +52,7 @@ pub fn parse(text: Str) -> Entries {
   for field in diversity_fields {
     row = lines.get(next) else break
     value = value_in(row, field) else continue
-    entries = commands.enter(entries, field, value)
+    entries = entries.enter(field, value)
     next += 1
   }
 

@@ -43,9 +43,7 @@ const diversity_method = "Diversity is by Vigants and doesn't help against rain.
 
 test "a report reads back as the entries that it was made from" (some_entries: Entries) {
   var finished = some_entries
-  for field in some_entries.blanks() {
-    finished = commands.enter(finished, field, field.quantity.lowest)
-  }
+  for field in some_entries.blanks() { finished = finished.enter(field, field.quantity.lowest) }
 
   expect parse(render(finished)) == finished
 }

@@ -1,7 +1,6 @@
 // Saves and opens reports in the working folder, or below it.
 import io
 import system { FileKind }
-import ./commands
 import ./dialog { Dialog }
 import ./entries { Entries, Field }
 import ./refusal { Refusal }
@@ -37,7 +36,7 @@ pub fn save(entries: Entries, name: Str, edit user: Dialog) {
       and if found is some(stat) { stat.kind is :file }
   }
 
-  commands.check_finished(entries)
+  entries.check_finished()
   path = path_of(name)
   text = report.render(entries)
 

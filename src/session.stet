@@ -66,7 +66,7 @@ fn Session.take_line(edit self, line: Line, asked: Field?) -> Outcome {
   // A value in range is always taken, and the entry then holds exactly that value.
   claim if commands.parse(line.text, asked, line.follows_blank) returns command {
     if command is :enter(field, value) {
-      match field.units_in(commands.without_unit(value, field)) {
+      match field.units_in(field.without_unit(value)) {
         some(units) => succeeds and result is :done and @entries.units(field) == units
         none => succeeds and result is :refused
       }
@@ -190,7 +190,7 @@ fn Session.carry_out(edit self, command: Command) -> Outcome {
 
   match command {
     :nothing | :change(_) => {}
-    :enter(field, value) => @change(field, commands.enter(@entries, field, value))
+    :enter(field, value) => @change(field, @entries.enter(field, value))
     :turn_off(field) => @change(field, @entries.without(field))
     :show => @show()
     :solve => @solve()
@@ -273,7 +273,7 @@ fn Session.show(self) {
 fn Session.solve(self) {
   claim succeeds == every field: Field { field.is_diversity() or @entries.units(field) is not none }
 
-  commands.check_finished(@entries)
+  @entries.check_finished()
   Console.print(results.render_solution(@entries).trim_end())
 }
 
