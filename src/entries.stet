@@ -49,6 +49,12 @@ pub data Entries {
   separation: Separation? = none,
 }
 
+pub fn Entries.is_empty(self) -> Bool {
+  claim result == every field: Field { @units(field) is none }
+
+  self == Entries {}
+}
+
 // Returns these entries with one of them set to `number`. Returns none if that isn't a number, is
 // out of range or would have to be rounded.
 pub fn Entries.with_entry(self, field: Field, number: Str) -> Entries? {

@@ -99,7 +99,7 @@ pub fn History.recall(self, entries: Entries) -> Entries {
 
   // An empty worksheet gets the last one, with nothing from another hop. Any other may be a
   // different hop, so it only has its blanks filled.
-  claim if entries == Entries {} and @last_worksheet != Entries {} {
+  claim if entries.is_empty() and not @last_worksheet.is_empty() {
     result == @last_worksheet
   } else {
     result.has_diversity_of(entries) and every field: Field {
@@ -109,7 +109,7 @@ pub fn History.recall(self, entries: Entries) -> Entries {
     }
   }
 
-  if entries == Entries {} and @last_worksheet != Entries {} { return @last_worksheet }
+  if entries.is_empty() and not @last_worksheet.is_empty() { return @last_worksheet }
   entries.filled_from(@last_worksheet).filled_from(@last_values)
 }
 

@@ -107,8 +107,7 @@ fn Session.take_line(edit self, line: Line, asked: Field?) -> Outcome {
 spec fn may_change(command: Command, before: Entries, after: Entries) -> Bool {
   match command {
     :enter(field, _) | :turn_off(field) => after.differs_only_in(field, before)
-    :recall =>
-      after.keeps_all_of(before) and (before == Entries {} or after.has_diversity_of(before))
+    :recall => after.keeps_all_of(before) and (before.is_empty() or after.has_diversity_of(before))
     :open(_) => true
     :nothing | :change(_) | :show | :solve | :save(_) | :help | :quit => after == before
   }
@@ -142,7 +141,7 @@ fn Session.carry_out(edit self, command: Command) -> Outcome {
   // At a terminal, entries are only replaced after a yes, or if the report that was last saved or
   // opened has just been seen to hold them still.
   claim if succeeds and command is :open(_) and not old @dialog.is_script {
-    old @entries == Entries {}
+    (old @entries).is_empty()
       or old @stored is some(stored)
         and stored.entries == old @entries
         and last report_files.open(name) returned held
@@ -156,7 +155,7 @@ fn Session.carry_out(edit self, command: Command) -> Outcome {
     if command is :open(typed) {
       any report_files.open(name) returned _ { name == typed }
         and not old @dialog.is_script
-        and old @entries != Entries {}
+        and not (old @entries).is_empty()
         and if old @stored is some(stored) and stored.entries == old @entries {
           report_files.open(name: stored.name) failed Refusal
             or last report_files.open(name) returned held
@@ -257,7 +256,7 @@ fn Session.open(edit self, name: Str) {
 
 // The report is read again, since another window or program may have changed it.
 fn Session.is_unsaved(self) -> Bool {
-  if @entries == Entries {} { return false }
+  if @entries.is_empty() { return false }
   stored = @stored else return true
   if stored.entries != @entries { return true }
 
