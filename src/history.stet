@@ -4,17 +4,16 @@ import io
 import settings
 import ./commands
 import ./entries { Entries, Field, diversity_fields, needed_fields }
+import ./recall { Past }
 import ./refusal { Refusal }
 
 // This is what other sessions had done when this one began. `earlier` has the lines that would make
-// their entries again, oldest first. `last_values` has the last value of each needed entry, from
-// whichever hop, and `last_worksheet` is the one that was changed last. `file` is none once the
-// history has failed: the worksheet warns of that once, and works without it.
+// their entries again, oldest first. `file` is none once the history has failed: the worksheet
+// warns of that once, and works without it.
 pub type History {
   file: Path?,
   pub readonly earlier: List<Text> = [],
-  last_values: Entries = Entries {},
-  last_worksheet: Entries = Entries {},
+  pub readonly past: Past = Past {},
 }
 
 pub type Change = entry(Field) | open | recall
@@ -59,10 +58,10 @@ fn History.of(take file: Path?, records: [Str]) -> History {
       record.worksheet() else continue
     }
 
-    return History { file, earlier, last_values, last_worksheet }
+    return History { file, earlier, past: Past { last_worksheet, last_values } }
   }
 
-  History { file, earlier, last_values }
+  History { file, earlier, past: Past { last_values } }
 }
 
 // Leaves out a line that only repeats the one before it, with the same diversity.
@@ -82,35 +81,13 @@ fn lines_in(records: [Str]) -> List<Text> {
 // `entries` is the worksheet as the change has left it.
 pub fn History.record(edit self, entries: Entries, change: Change) {
   // What this session recalls stays as it was read.
-  claim @last_worksheet == old @last_worksheet and @last_values == old @last_values
+  claim @past == old @past
 
   file = @file else return
   io.append_lines(file, "{record_for(entries, change)}\n") catch e {
     warn("{e}")
     @file = none
   }
-}
-
-pub fn History.can_recall(self, entries: Entries) -> Bool { @recall(entries) != entries }
-
-// Returns the worksheet as `recall` leaves it.
-pub fn History.recall(self, entries: Entries) -> Entries {
-  claim result.keeps_all_of(entries)
-
-  // An empty worksheet gets the last one, with nothing from another hop. Any other may be a
-  // different hop, so it only has its blanks filled.
-  claim if entries.is_empty() and not @last_worksheet.is_empty() {
-    result == @last_worksheet
-  } else {
-    result.has_diversity_of(entries) and every field: Field {
-      if not field.is_diversity() and entries.units(field) is none {
-        result.units(field) == (@last_worksheet.units(field) else @last_values.units(field))
-      }
-    }
-  }
-
-  if entries.is_empty() and not @last_worksheet.is_empty() { return @last_worksheet }
-  entries.filled_from(@last_worksheet).filled_from(@last_values)
 }
 
 // A record is the worksheet's needed entries, any diversity entries that were on, and the change:

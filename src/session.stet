@@ -36,7 +36,9 @@ pub fn Session.run(edit self) {
   }
 
   Console.print("Hop budget worksheet. Answer each question, or type help.")
-  if @history.can_recall(@entries) { Console.print("Type recall to go on where you left off.") }
+  if @history.past.can_recall(@entries) {
+    Console.print("Type recall to go on where you left off.")
+  }
 
   loop {
     asked = @editing else @entries.blanks().first()
@@ -174,7 +176,7 @@ fn Session.carry_out(edit self, command: Command) -> Outcome {
 
   // `recall` gives just what the history has, and is only refused if that would change nothing.
   claim if command is :recall {
-    @entries == (old @history).recall(old @entries) and succeeds == (@entries != old @entries)
+    @entries == (old @history).past.recall(old @entries) and succeeds == (@entries != old @entries)
   }
 
   // After every change, the history is given the worksheet as it then stands.
@@ -218,7 +220,7 @@ fn Session.change(edit self, field: Field, changed: Entries) {
 }
 
 fn Session.recall(edit self) {
-  filled = @history.recall(@entries)
+  filled = @history.past.recall(@entries)
   if filled == @entries {
     fail Refusal { message: "no blank entry has a value to recall" }
   }
@@ -226,7 +228,7 @@ fn Session.recall(edit self) {
   @entries = filled
   @history.record(@entries, :recall)
   @show()
-  if @history.can_recall(@entries) {
+  if @history.past.can_recall(@entries) {
     Console.print("Type recall again to fill the blanks from earlier hops.")
   }
 }
