@@ -66,7 +66,7 @@ pub fn parse(line: Str, asked: Field?, follows_blank: Bool = false) -> Command {
   word_end = typed.find_in(spaces) else typed.size
   word = typed[..word_end].lower_ascii()
   rest = typed[word_end..].trim()
-  if Field.all.first_where(field => field.word == word) is some(field) {
+  if Field.named(word) is some(field) {
     return if rest.is_empty() { :change(field) } else { give(field, rest) }
   }
 

@@ -23,6 +23,8 @@ pub table Field | word: Str    | label: Str                     | quantity: Quan
   separation    | "separation" | "Diversity channel separation" | :separation
 }
 
+pub fn Field.named(word: Str) -> Field? { Field.all.first_where(field => field.word == word) }
+
 // A diversity entry is optional, and is off until it's set.
 pub fn Field.is_diversity(self) -> Bool { self is :spacing | :div_gain | :separation }
 

@@ -1,8 +1,7 @@
-test "an entry's line is read back whole, or not at all" (entries: Entries, field: Field) {
-  line = line_for(entries, field) else return
-  history = History.of(none, [record_for(entries, :entry(field))])
+test "an entry that was kept is recalled with its value" (entries: Entries, field: Field) {
+  if entries.number(field) is none { return }
+  history = History.of(none, [record_format.write(entries, Change.of_entry(entries, field))])
   expect history.past.recall(Entries {}).number(field) == entries.number(field)
-  for size in 0..line.size { expect entry_in(line[..size]) is none }
 }
 
 test "recalling takes the newest values, and only fills blanks" {
@@ -14,10 +13,11 @@ test "recalling takes the newest values, and only fills blanks" {
 test "the newest record gives its whole worksheet, unless it was cut short" (
   before: Entries,
   after: Entries,
-  change: Change,
+  field: Field,
 ) {
-  if change is :entry(field) and after.number(field) is none and not field.is_diversity() { return }
-  (older, newer) = (record_for(before, :recall), record_for(after, change))
+  change = each(Change.of_entry(after, field), :open, :recall)
+  if change is :turn_off(_) and not field.is_diversity() { return }
+  (older, newer) = (record_format.write(before, :recall), record_format.write(after, change))
   expect History.of(none, [older, newer]).past.last_worksheet == after
   for size in 0..newer.size {
     expect History.of(none, [older, newer[..size]]).past.recall(Entries {}) == before
@@ -36,18 +36,18 @@ test "an earlier version's record goes on from the last values, even after a new
 
 test "Up offers a record's line without its diversity" {
   records: List<Str> = ["power 20.00", "[spacing 12.00] power 35.00", "[div-gain 3.00] spacing off"]
-  expect History.of(none, records).earlier == ["power 20.00", "power 35.00", "spacing off"]
+  expect History.of(none, records).earlier_lines == ["power 20.00", "power 35.00", "spacing off"]
 }
 
 test "Up offers each entry that was set or opened, and nothing for a recall" {
   hop = Entries { power: 20, rain: 42, spacing: 12 }
   records = [
-    record_for(hop, :open),
-    record_for(Entries { length: 5 }, :recall),
-    record_for(Entries { spacing: 12 }, :entry(:spacing)),
-    record_for(hop, :entry(:div_gain)),
+    record_format.write(hop, :open),
+    record_format.write(Entries { length: 5 }, :recall),
+    record_format.write(Entries { spacing: 12 }, :set(:spacing, "12.00")),
+    record_format.write(hop, :turn_off(:div_gain)),
   ]
-  expect History.of(none, records).earlier
+  expect History.of(none, records).earlier_lines
     == ["power 20.00", "rain 42.00", "spacing 12.00", "div-gain off"]
 }
 
@@ -61,7 +61,7 @@ test "a damaged record is skipped" {
     "(power 1) open",
   )
   history = History.of(none, [record])
-  expect history.earlier == [] and not history.past.can_recall(Entries {})
+  expect history.earlier_lines == [] and not history.past.can_recall(Entries {})
 }
 
 test "a damaged worksheet is passed over, and never recalled in part" {

@@ -6,6 +6,7 @@ import ./dialog { Dialog, Line }
 import ./entries { Entries, Field }
 import ./help
 import ./history { History }
+import ./record_format { Change }
 import ./refusal { Refusal }
 import ./report_files
 import ./results
@@ -26,7 +27,7 @@ data Stored { name: Text, entries: Entries }
 
 pub fn Session.new() -> Session {
   kept = History.load()
-  Session { dialog: Dialog.new(kept.earlier), history: kept }
+  Session { dialog: Dialog.new(kept.earlier_lines), history: kept }
 }
 
 pub fn Session.run(edit self) {
@@ -211,7 +212,7 @@ fn Session.carry_out(edit self, command: Command) -> Outcome {
 fn Session.change(edit self, field: Field, changed: Entries) {
   before = @entries.number(field)
   @entries = changed
-  @history.record(@entries, :entry(field))
+  @history.record(@entries, Change.of_entry(@entries, field))
 
   now = @entries.number(field).map(number => field.quantity.with_unit(number)) else "off"
   was = if before is some(earlier) { " (was {earlier})" } else { "" }
