@@ -16,33 +16,38 @@ fn line_after(previous: Line?, text: Str) -> Line {
   Line { text, number: before.number + 1, follows_blank: before.text.is_blank() }
 }
 
-// A script is any input that isn't a terminal. `history` is what the editor's Up key goes through.
-// `waiting` holds lines that have been read but not yet used.
+// A script is any input that isn't a terminal. `earlier_lines` are what Up and Ctrl-R go through.
+// `pasted` is the rest of a paste, which only the editor can have. Without the editor, `put_back`
+// is a line that followed a question from `save` or `open`, and wasn't a yes or a no.
 pub type Dialog {
   pub readonly is_script: Bool,
   has_editor: Bool,
-  history: List<Text>,
+  earlier_lines: List<Text>,
   input: io.Reader,
   last_of_script: Line? = none,
-  waiting: Deque<Line> = Deque(),
+  pasted: Deque<Line> = Deque(),
+  put_back: Line? = none,
 }
 
-pub fn Dialog.new(take history: List<Text>) -> Dialog {
+pub fn Dialog.new(take earlier_lines: List<Text>) -> Dialog {
   is_script = not Terminal.is_terminal(:input)
 
   // The editor's raw mode would garble the results, if another program printed them, as tee does.
   has_editor = not is_script and Terminal.is_terminal(:output)
-  Dialog { is_script, has_editor, history, input: io.stdin() }
+  Dialog { is_script, has_editor, earlier_lines, input: io.stdin() }
 }
 
 pub fn Dialog.remember(edit self, line: Str) {
-  if @has_editor and not line.is_blank() and @history.last() != line { @history.push(line) }
+  if @has_editor and not line.is_blank() and @earlier_lines.last() != line {
+    @earlier_lines.push(line)
+  }
 }
 
 // Returns the next line, or none at the end of the input. In the editor, the line starts as
 // `draft`.
 pub fn Dialog.ask(edit self, question: Str?, draft: Str) -> Line? {
-  if @waiting.pop_front() is some(line) { return line }
+  if @pasted.pop_front() is some(line) { return line }
+  if @put_back.take() is some(line) { return line }
   if @has_editor {
     return @edit_line(question else "hop", draft) catch terminal.NoTerminal {} {
       @has_editor = false
@@ -55,29 +60,27 @@ pub fn Dialog.ask(edit self, question: Str?, draft: Str) -> Line? {
 
 fn Dialog.edit_line(edit self, label: Str, draft: Str) -> Line? {
   // The editor is made anew, since its own history would keep a bare number without its name.
-  var editor = prompt.Input.new("{label}> ", copy @history)
+  var editor = prompt.Input.new("{label}> ", copy @earlier_lines)
   editor.set_text(draft)
   match terminal.prompt(screen => with screen_io.ScreenIo = screen { editor.read() }) {
     :text(typed) => {
       // A paste may hold several lines.
-      for text in typed.lines() { @waiting.push_back(line_after(@waiting.last(), text)) }
-      @waiting.pop_front() else Line { text: "" }
+      for text in typed.lines() { @pasted.push_back(line_after(@pasted.last(), text)) }
+      @pasted.pop_front() else Line { text: "" }
     }
     :interrupted => Line { text: "" }
     :eof => none
   }
 }
 
-// Without the editor, a waiting line is the one that followed an overwrite question.
-pub spec fn Dialog.has_pasted_lines(self) -> Bool { @has_editor and not @waiting.is_empty() }
+pub spec fn Dialog.has_pasted_lines(self) -> Bool { not @pasted.is_empty() }
 
 // Drops the lines of a paste that haven't been used yet. Returns false if they were all blank.
 pub fn Dialog.drop_paste(edit self) -> Bool {
   claim not @has_pasted_lines()
 
-  if not @has_editor { return false }
-  had_text = @waiting.any(line => not line.text.is_blank())
-  @waiting = Deque()
+  had_text = @pasted.any(line => not line.text.is_blank())
+  @pasted = Deque()
   had_text
 }
 
@@ -120,6 +123,6 @@ pub fn Dialog.confirm(edit self, question: Str) -> Bool {
   if answer is "y" | "yes" { return true }
 
   // A script that didn't expect this question mustn't lose its next line to it.
-  if answer is not "n" | "no" | "" { @waiting.push_back(line) }
+  if answer is not "n" | "no" | "" { @put_back = line }
   false
 }
