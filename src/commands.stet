@@ -6,7 +6,7 @@ pub type Command =
   | nothing
   | enter(Field, value: Text)
   | turn_off(Field)
-  | change(Field)
+  | start_editing(Field)
   | show
   | solve
   | recall
@@ -67,7 +67,7 @@ pub fn parse(line: Str, asked: Field?, follows_blank: Bool = false) -> Command {
   word = typed[..word_end].lower_ascii()
   rest = typed[word_end..].trim()
   if Field.named(word) is some(field) {
-    return if rest.is_empty() { :change(field) } else { give(field, rest) }
+    return if rest.is_empty() { :start_editing(field) } else { give(field, rest) }
   }
 
   match (word[..], rest) {

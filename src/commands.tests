@@ -3,7 +3,7 @@ import ./entries { Entries }
 test "a number answers the question, and a name chooses the entry" {
   expect parse(" -75 ", :threshold) == :enter(:threshold, "-75")
   expect parse("TX-Gain\t38.5 dBi", :threshold) == :enter(:tx_gain, "38.5 dBi")
-  expect parse("length", none) == :change(:length)
+  expect parse("length", none) == :start_editing(:length)
   expect parse("  ", :power) == :nothing
 }
 

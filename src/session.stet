@@ -112,7 +112,7 @@ spec fn may_change(command: Command, before: Entries, after: Entries) -> Bool {
     :enter(field, _) | :turn_off(field) => after.differs_only_in(field, before)
     :recall => after.keeps_all_of(before) and (before.is_empty() or after.has_diversity_of(before))
     :open(_) => true
-    :nothing | :change(_) | :show | :solve | :save(_) | :help | :quit => after == before
+    :nothing | :start_editing(_) | :show | :solve | :save(_) | :help | :quit => after == before
   }
 }
 
@@ -191,9 +191,9 @@ fn Session.carry_out(edit self, command: Command) -> Outcome {
   }
 
   match command {
-    :nothing | :change(_) => {}
-    :enter(field, value) => @change(field, @entries.enter(field, value))
-    :turn_off(field) => @change(field, @entries.without(field))
+    :nothing | :start_editing(_) => {}
+    :enter(field, value) => @set_entry(field, @entries.enter(field, value))
+    :turn_off(field) => @set_entry(field, @entries.without(field))
     :show => @show()
     :solve => @solve()
     :recall => @recall()
@@ -204,12 +204,12 @@ fn Session.carry_out(edit self, command: Command) -> Outcome {
   }
 
   // This comes last, so that a refused answer is asked for again.
-  @editing = if command is :change(field) { field } else { none }
+  @editing = if command is :start_editing(field) { field } else { none }
   :done
 }
 
 // `changed` is the entries with this field set or turned off.
-fn Session.change(edit self, field: Field, changed: Entries) {
+fn Session.set_entry(edit self, field: Field, changed: Entries) {
   before = @entries.number(field)
   @entries = changed
   @history.record(@entries, Change.of_entry(@entries, field))
