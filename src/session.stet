@@ -121,51 +121,15 @@ fn question(field: Field) -> Text {
   if unit.is_empty() { field.label } else { "{field.label} ({unit})" }
 }
 
+// The claims are about every command first, and then about each in the order of the match.
 fn Session.carry_out(edit self, command: Command) -> Outcome {
-  // A line that's refused changes no entry.
+  // A line that's refused changes no entry, and only counts as declined if the user said no.
   claim if fails { @entries == old @entries }
-
-  // It only counts as declined if the user said no.
   claim if fails Refusal { is_declined: true, .. } { last Dialog.confirm returned false }
 
-  // Only `save` writes a report, and it's of the entries as they stand.
-  claim before report_files.save(saved, name, _) {
-    command is :save(typed) and name == typed and saved == old @entries
-  }
-
-  // A save that failed is never passed off as done.
-  claim if succeeds and command is :save(_) { report_files.save returned _ }
-
-  // Opening a report leaves nothing of the hop before it.
-  claim if succeeds and command is :open(typed) {
-    any report_files.open(name) returned opened { name == typed and @entries == opened }
-  }
-
-  // At a terminal, entries are only replaced after a yes, or if the report that was last saved or
-  // opened has just been seen to hold them still.
-  claim if succeeds and command is :open(_) and not old @dialog.is_script {
-    (old @entries).is_empty()
-      or old @stored is some(stored)
-        and stored.entries == old @entries
-        and last report_files.open(name) returned held
-        and name == stored.name
-        and held == old @entries
-      or last Dialog.confirm(_, shown) returned true and shown == "Replace the unsaved entries?"
-  }
-
-  // It asks at no other time, and only about a report that it could read.
-  claim before Dialog.confirm(_, _) {
-    if command is :open(typed) {
-      any report_files.open(name) returned _ { name == typed }
-        and not old @dialog.is_script
-        and not (old @entries).is_empty()
-        and if old @stored is some(stored) and stored.entries == old @entries {
-          report_files.open(name: stored.name) failed Refusal
-            or last report_files.open(name) returned held
-              and name == stored.name
-              and held != old @entries
-        }
-    }
+  // After every change, the history is given the worksheet as it then stands.
+  claim if succeeds and command is :enter(_, _) | :turn_off(_) | :recall | :open(_) {
+    last History.record(_, kept, _) returned _ and kept == @entries
   }
 
   // Entries only count as stored once they really have been saved or opened.
@@ -175,19 +139,40 @@ fn Session.carry_out(edit self, command: Command) -> Outcome {
     @stored == old @stored
   }
 
+  // `solve` leaves all that this session or a later one would recall.
+  claim if command is :solve {
+    identical(@history, old @history) and History.record never called
+  }
+
   // `recall` gives just what the history has, and is only refused if that would change nothing.
   claim if command is :recall {
     @entries == (old @history).past.recall(old @entries) and succeeds == (@entries != old @entries)
   }
 
-  // After every change, the history is given the worksheet as it then stands.
-  claim if succeeds and command is :enter(_, _) | :turn_off(_) | :open(_) | :recall {
-    last History.record(_, kept, _) returned _ and kept == @entries
+  // Only `save` writes a report, of the entries as they stand, and it fails unless it has.
+  claim if succeeds and command is :save(_) { report_files.save returned _ }
+  claim before report_files.save(saved, name, _) {
+    command is :save(typed) and name == typed and saved == old @entries
   }
 
-  // Solving leaves all that this session or a later one would recall.
-  claim if command is :solve {
-    identical(@history, old @history) and History.record never called
+  // `open` leaves nothing of the hop before it.
+  claim if succeeds and command is :open(typed) {
+    any report_files.open(name) returned opened { name == typed and @entries == opened }
+  }
+
+  // At a terminal, it only replaces entries that are saved, or after a yes.
+  claim if succeeds and command is :open(_) and not old @dialog.is_script {
+    was_found_saved(old @entries, old @stored)
+      or last Dialog.confirm(_, shown) returned true and shown == "Replace the unsaved entries?"
+  }
+
+  // It asks at no other time, and only about a report that it could read.
+  claim before Dialog.confirm(_, _) {
+    if command is :open(typed) {
+      any report_files.open(name) returned _ { name == typed }
+        and not old @dialog.is_script
+        and was_found_unsaved(old @entries, old @stored)
+    }
   }
 
   match command {
@@ -265,6 +250,27 @@ fn Session.is_unsaved(self) -> Bool {
 
   held = report_files.open(stored.name) catch Refusal { .. } { return true }
   held != @entries
+}
+
+// Replacing these entries would lose nothing: there are none, or they are those that were last
+// stored, and that report has just been seen to hold them still.
+spec fn was_found_saved(entries: Entries, last_stored: Stored?) -> Bool {
+  entries.is_empty()
+    or last_stored is some(stored)
+      and stored.entries == entries
+      and last report_files.open(name) returned held
+      and name == stored.name
+      and held == entries
+}
+
+// There are entries, and if they are those that were last stored, that report has just been seen to
+// be unreadable or to hold others. Until it has been read, they are neither saved nor unsaved.
+spec fn was_found_unsaved(entries: Entries, last_stored: Stored?) -> Bool {
+  not entries.is_empty()
+    and if last_stored is some(stored) and stored.entries == entries {
+      report_files.open(name: stored.name) failed Refusal
+        or last report_files.open(name) returned held and name == stored.name and held != entries
+    }
 }
 
 fn Session.show(self) {
