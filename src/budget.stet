@@ -217,7 +217,7 @@ pub fn lowest_power(entries: Entries) -> Dbm? {
   claim if result is some(power) {
     combined_outage(Entries { ..entries, power }) is some(down)
       and entries.target is some(target)
-      and (31_536_000 - down) * 10_000_000 >= target.units * 31_536_000
+      and outage.is_up_for(down, target)
   }
 
   for halves in -400..=400 {

@@ -192,7 +192,7 @@ fn is_rounded_up(seconds: Seconds?, percent: F64) -> Bool {
     and F64(whole - 1) < exact * (1 + 1e-9)
 }
 
-fn expect_the_model(
+fn expect_the_models_figures(
   frequency: Gigahertz,
   length: Kilometers,
   rain: RainRate,
@@ -230,7 +230,7 @@ test "the figures match a plain model, for any path" (
   roughness: Roughness,
   margin: Margin,
 ) {
-  expect_the_model(frequency, length, rain, roughness, margin)
+  expect_the_models_figures(frequency, length, rain, roughness, margin)
 }
 
 // Generated paths are mostly down for a second or all year, which hides a wrong formula.
@@ -242,7 +242,9 @@ test "the figures match a plain model, for likely paths" {
   for frequency in frequencies {
     for length in lengths {
       for (rain, roughness) in climates {
-        for margin in margins { expect_the_model(frequency, length, rain, roughness, margin) }
+        for margin in margins {
+          expect_the_models_figures(frequency, length, rain, roughness, margin)
+        }
       }
     }
   }
@@ -339,15 +341,19 @@ fn needed_power(hop: Entries) -> Dbm? {
   none
 }
 
-test "the power that a hop needs, and the half decibel that is given for it" {
+test "the power that a hop needs is rounded up, since it misses at the half decibel below" {
   cases: List<(Entries, Dbm?, Dbm?)> = [
     (long_hop, 48.35, 48.5),
     (Entries { ..long_hop, spacing: 12 }, 33.38, 33.5),
     (Entries { ..long_hop, spacing: 15 }, 32.41, 32.5),
     (Entries { ..long_hop, threshold: -70.1 }, 48.25, 48.5),
+    (Entries { ..long_hop, threshold: -70.11 }, 48.24, 48.5),
+    (Entries { ..long_hop, threshold: -70.25 }, 48.1, 48.5),
+    (Entries { ..long_hop, threshold: -70.34 }, 48.01, 48.5),
     (Entries { ..long_hop, threshold: -70.35 }, 48, 48),
     (Entries { ..example_hop, target: 99.95 }, -2.68, -2.5),
     (Entries { ..example_hop, length: 5 }, -5.22, -5),
+    (Entries { ..example_hop, length: 5, threshold: -75.04 }, -5.26, -5),
     (Entries { ..example_hop, target: 100 }, none, none),
     (Entries { ..example_hop, frequency: 60, length: 20 }, none, none),
     (Entries { ..example_hop, target: 0 }, -200, -200),
@@ -357,27 +363,15 @@ test "the power that a hop needs, and the half decibel that is given for it" {
   for (hop, needed, given) in cases {
     expect needed_power(hop) == needed
     expect lowest_power(hop) == given
+    if given is some(power) and Dbm.of(power - 0.5) is some(below) {
+      expect verdict(Entries { ..hop, power: below }) is some(:misses(_))
+    }
   }
 }
 
-test "the nearest half decibel isn't given if the hop would miss its target there" {
-  cases: List<(Entries, Dbm, Dbm, Dbm)> = [
-    (Entries { ..long_hop, threshold: -70.34 }, 48.01, 48, 48.5),
-    (Entries { ..long_hop, threshold: -70.25 }, 48.1, 48, 48.5),
-    (Entries { ..long_hop, threshold: -70.11 }, 48.24, 48, 48.5),
-    (Entries { ..example_hop, length: 5, threshold: -75.04 }, -5.26, -5.5, -5),
-  ]
-  for (hop, needed, nearest, given) in cases {
-    expect needed_power(hop) == needed
-    expect verdict(Entries { ..hop, power: nearest }) is some(:misses(_))
-    expect lowest_power(hop) == given
-  }
-}
-
-// The needed power to the nearest half decibel, with a tie going up, unless the hop misses there.
+// The needed power, rounded up to a half decibel.
 fn modeled_power(hop: Entries) -> Dbm? {
-  nearest = Dbm(Db.units(((try needed_power(hop)).units + 25).floor_div(50) * 50))
-  if is_within_allowance(hop, nearest) { nearest } else { Dbm(nearest + 0.5) }
+  Dbm(Db.units((try needed_power(hop)).units.ceil_div(50) * 50))
 }
 
 type LikelyPath { frequency: Gigahertz, length: Kilometers } where frequency <= 40 and length <= 100

@@ -75,7 +75,7 @@ pub proof fn worse_parts_never_help(rain: Seconds, multipath: Seconds, worse: Se
 }
 
 // Whether a hop with this outage is up for that share of a 365-day year, with no rounding.
-spec fn is_up_for(outage: Int, share: Percent) -> Bool {
+pub spec fn is_up_for(outage: Int, share: Percent) -> Bool {
   (31_536_000 - outage) * 10_000_000 >= share.units * 31_536_000
 }
 
@@ -99,7 +99,7 @@ pub type Verdict = meets(spare: Seconds) | misses(excess: Seconds)
 
 pub fn judge(outage: Seconds, target: Availability) -> Verdict {
   // The target is met just when the hop is up for that share of the year, with no rounding.
-  claim (result is :meets(_)) == ((31_536_000 - outage) * 10_000_000 >= target.units * 31_536_000)
+  claim (result is :meets(_)) == is_up_for(outage, target)
 
   // The availability that is printed never contradicts the verdict.
   claim (result is :meets(_)) == (availability(outage) >= target)
