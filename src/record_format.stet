@@ -31,16 +31,18 @@ pub fn Change.text(self) -> Text {
 
 // Accepts only what `Change.text` writes.
 fn Change.read(text: Str) -> Change? {
-  match text.cut(' ') {
-    ("open", none) => :open
-    ("recall", none) => :recall
-    (_, none) => none
-    (word, some(value)) => {
-      field = try Field.named(word)
-      if field.is_diversity() and value == "off" { return :turn_off(field) }
-      if with_kept_number(Entries {}, field, value) is none { none } else { :set(field, value) }
-    }
-  }
+  if text == "open" { return :open }
+  if text == "recall" { return :recall }
+
+  (field, value) = try cut_entry(text)
+  if field.is_diversity() and value == "off" { return :turn_off(field) }
+  if with_kept_number(Entries {}, field, value) is none { none } else { :set(field, value) }
+}
+
+// Returns the entry that the text names, and what follows its name.
+fn cut_entry(text: Str) -> (Field, Str)? {
+  (word, value) = text.cut(' ')
+  (try Field.named(word), try value)
 }
 
 // Returns none unless the number is spelled as it's kept. That has every decimal place, so a number
@@ -106,9 +108,9 @@ fn cut_list(text: Str, opening: Str, closing: Str) -> (Str, Str)? {
 fn read_list(list: Str, fields: [Field]) -> Entries? {
   var listed = Entries {}
   for item in list.split_text(", ") {
-    (word, number) = item.cut(' ')
-    field = try fields.first_where(field => field.word == word)
-    listed = try with_kept_number(listed, field, try number)
+    (field, number) = try cut_entry(item)
+    if not fields.has(field) { return none }
+    listed = try with_kept_number(listed, field, number)
   }
 
   listed
