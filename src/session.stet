@@ -264,7 +264,8 @@ spec fn was_found_saved(entries: Entries, last_stored: Stored?) -> Bool {
 }
 
 // There are entries, and if they are those that were last stored, that report has just been seen to
-// be unreadable or to hold others. Until it has been read, they are neither saved nor unsaved.
+// be unreadable or to hold others. This is more than `not was_found_saved`, which would also be
+// true if nothing had looked at the report.
 spec fn was_found_unsaved(entries: Entries, last_stored: Stored?) -> Bool {
   not entries.is_empty()
     and if last_stored is some(stored) and stored.entries == entries {
