@@ -17,10 +17,10 @@
 ## Other rules
 
 ### Entries
-- No entry has a default, and a worksheet can't be saved or solved until it has the twelve that are asked for, even the power.
+- No entry has a default.
 - A value with too many decimal places, outside the range that `help` gives, or in another unit is refused, and never rounded or converted.
 - `show` and the report list the diversity entries that are on after the twelve, in the order `spacing`, `div-gain`, `separation`.
-- Only a diversity entry takes `off`, which reprints the results even if the entry was off already. While one is being edited, `off` by itself does the same.
+- Turning a diversity entry off reprints the results, even if it was off already. While one is being edited, `off` by itself does the same.
 - When an entry is being edited, Ctrl-C or a blank line leaves it as it was.
 
 ### Figures
@@ -33,13 +33,13 @@
 - The rain rate is the one that is exceeded for 0.01 % of the year. Polarization is horizontal, which rain fades more, and P.530's C0 takes (log10(f/10))^0.8.
 - Below 0.001 % of the year, where P.530's rain curve ends, the rain outage follows the curve's tangent. That errs toward more outage.
 - The roughness is Barnett-Vigants' terrain factor: 4 for water or very smooth ground, 1 for average ground and 0.25 for mountains. Its climate factor is 0.25, for a temperate inland path.
-- The diversity improvement is the sum of these parts, kept between 1 and 200 and rounded to the nearest hundredth, with a tie going up. Here f is in GHz, d is in km and M is the fade margin. With no fade margin it is 1.00.
-  - With a spacing: `0.0012 × f × spacing² × 10^((M + div-gain - rx-gain)/10) / d`.
+- The diversity improvement is the sum of these parts, kept between 1 and 200 and rounded to the nearest hundredth, with a tie going up. Here f is in GHz, d is in km and M is the fade margin.
+  - With a spacing: `0.0012 × f × spacing² × 10^((M + div-gain - rx-gain)/10) / d`
   - With a separation: `0.08 × separation × 10^(M/10) / (f² × d)`
-- With a spacing or a separation, "Unprotected multipath" and "Diversity improvement" come just above the multipath outage, which is the first divided by the second, rounded up. The report's Method then says that diversity is by Vigants and doesn't help against rain.
+- With a spacing or a separation, "Unprotected multipath" and "Diversity improvement" come just above the multipath outage. The report's Method then says that diversity is by Vigants and doesn't help against rain.
 - Rain and multipath are independent: the combined outage is their sum, less the time in which both would happen at once.
-- A year is 365 days. Outages are rounded up to whole seconds, and the allowed outage and the availability are rounded down.
-- A hop whose fade margin is zero or less counts as down all year, from each cause.
+- A year is 365 days. Outages are rounded up to whole seconds.
+- A hop has no fade margin if its margin is zero or less.
 
 ### Notes after the results
 - When the two antenna gains add up to more than the printed free-space loss, the first note says that the path is too short. It waits only for those gains and that loss.
@@ -59,7 +59,7 @@
 - A file's name is the rest of the line, with any spaces or quotes in it. A symbolic link is only opened if it stays inside the working folder.
 - `save` only overwrites an ordinary file. It refuses anything else at once, with no question, and says if it is a folder, a symbolic link or a named pipe.
 - Opening a report reads its entries, which have to be in its first 64 KB, and works the results out again. A diversity entry that it lacks is turned off. Its entries count as entered, for `recall`, Up and Ctrl-R.
-- Entries are unsaved unless all fifteen equal those last saved or opened in this session, and that report can still be read and still holds them. So recalled ones are unsaved too. `open` asks about them only if the input is a terminal and the report is good. Anything but yes leaves the entries and the history as they were, and skips the rest of a paste.
+- A diversity entry counts toward being unsaved as any other does, and recalled entries are unsaved too. Anything but yes to `open`'s question declines it, and skips the rest of a paste.
 - Quitting doesn't ask about unsaved entries.
 
 ### The history
